@@ -1,0 +1,116 @@
+// Plane geometry in whole micrometers, so that the safety rules compare exact numbers.
+
+// A coordinate as the workshop measures it. Ten meters is more than any van needs.
+pub type Millimeters = Int where -10_000 <= it <= 10_000
+
+// Tenths of a degree, counterclockwise from the x axis.
+pub type Angle = Int where -900 <= it <= 1800
+
+// This has room for a point on the ramp, turned about the farthest hinge.
+pub type Micrometers = Int where -30_000_000 <= it <= 30_000_000
+
+pub const micrometers_per_mm = 1000
+
+pub data Point { x: Micrometers, y: Micrometers }
+pub data Segment { from: Point, to: Point }
+pub data Rectangle { low: Point, high: Point } where low.x <= high.x, low.y <= high.y
+
+pub fn Point.from_mm(x: Millimeters, y: Millimeters) -> Point {
+  Point { x: x * micrometers_per_mm, y: y * micrometers_per_mm }
+}
+
+pub fn radians(angle: Angle) -> F64 { (F64(angle) / 10.0).to_radians() }
+
+// Returns (x, y) turned about the origin, to the nearest micrometer.
+pub fn turned(x: Millimeters, y: Millimeters, angle: Angle) -> Point {
+  claim result.x.abs() <= 15_000_000 and result.y.abs() <= 15_000_000
+
+  cos = radians(angle).cos()
+  sin = radians(angle).sin()
+  Point {
+    x: nearest_micrometer(F64(x) * cos - F64(y) * sin),
+    y: nearest_micrometer(F64(x) * sin + F64(y) * cos),
+  }
+}
+
+fn nearest_micrometer(mm: F64) -> Micrometers {
+  (mm * F64(micrometers_per_mm)).round().to_int(-15_000_000, 15_000_000)
+    else panic("turning a point keeps its distance from the origin")
+}
+
+pub fn Segment.squared_length(self) -> Int {
+  (@to.x - @from.x) * (@to.x - @from.x) + (@to.y - @from.y) * (@to.y - @from.y)
+}
+
+// This is rounded down.
+pub fn Segment.length(self) -> Int { @squared_length().isqrt() }
+
+// Returns the lever arm about `pivot` of a push along the segment, toward `to`. It's positive if
+// the push turns counterclockwise.
+pub fn Segment.lever_arm(self, pivot: Point) -> Int {
+  require @length() > 0
+
+  cross = (@to.x - @from.x) * (pivot.y - @from.y) - (@to.y - @from.y) * (pivot.x - @from.x)
+  cross / @length()
+}
+
+pub type Radius = Int where 0 <= it <= 1_000_000
+
+// Says that `part / parts` of the way between `from` and `to` is in the range `low..=high`.
+spec fn is_within(from: Int, to: Int, part: Int, parts: Int, low: Int, high: Int) -> Bool {
+  (low - from) * parts <= (to - from) * part <= (high - from) * parts
+}
+
+// Says that no point of the segment is within `radius` of `space`, measured along both axes.
+pub spec fn rod_stays_out(axis: Segment, radius: Int, space: Rectangle) -> Bool {
+  (left, right) = (space.low.x - radius, space.high.x + radius)
+  (bottom, top) = (space.low.y - radius, space.high.y + radius)
+  every part: Int, parts: Int {
+    if 0 <= part <= parts and parts > 0 {
+      not is_within(axis.from.x, axis.to.x, part, parts, left, right)
+        or not is_within(axis.from.y, axis.to.y, part, parts, bottom, top)
+    }
+  }
+}
+
+// Returns true if the segment misses `space` after that has grown by `radius` on every side.
+pub fn Segment.clears(self, radius: Radius, space: Rectangle) -> Bool {
+  claim if result { rod_stays_out(self, radius, space) }
+
+  left = space.low.x - radius
+  right = space.high.x + radius
+  bottom = space.low.y - radius
+  top = space.high.y + radius
+  is_apart(@from.x, @to.x, left, right)
+    or is_apart(@from.y, @to.y, bottom, top)
+    or passes_by(
+      @to.x - @from.x,
+      @to.y - @from.y,
+      left - @from.x,
+      right - @from.x,
+      bottom - @from.y,
+      top - @from.y,
+    )
+}
+
+fn is_apart(from: Int, to: Int, low: Int, high: Int) -> Bool {
+  claim every part: Int, parts: Int {
+    if result and 0 <= part <= parts and parts > 0 {
+      not is_within(from, to, part, parts, low, high)
+    }
+  }
+
+  max(from, to) < low or min(from, to) > high
+}
+
+// Returns true if all of a rectangle's corners are on one side of the line from (0, 0) to (x, y).
+fn passes_by(x: Int, y: Int, left: Int, right: Int, bottom: Int, top: Int) -> Bool {
+  claim every part: Int, parts: Int {
+    if result and parts > 0 {
+      not (is_within(0, x, part, parts, left, right) and is_within(0, y, part, parts, bottom, top))
+    }
+  }
+
+  min(x * bottom, x * top) > max(y * left, y * right)
+    or max(x * bottom, x * top) < min(y * left, y * right)
+}
