@@ -1,0 +1,67 @@
+// The gas struts that the workshop can buy, and how hard each one pushes.
+import csv
+import ./geometry { Radius, micrometers_per_mm }
+import ./job { Celsius }
+
+// As in a job, these ranges are only there to keep the arithmetic from overflowing.
+pub type Length = Decimal(1) where 1 <= it <= 10_000, "must be 1 to 10000"
+pub type Diameter = Decimal(1) where 0 < it <= 1000, "must be above 0 and at most 1000"
+pub type Force = Int where 1 <= it <= 100_000
+pub type Friction = Int where 0 <= it <= 100_000
+pub type Name = Text where not it.is_blank(), "can't be blank"
+
+// Lengths are between the centers of the end fittings, and forces are at 20 °C.
+pub data Strut {
+  name: Name,
+  extended_mm: Length,
+  compressed_mm: Length,
+  extended_n: Force,
+  compressed_n: Force,
+  diameter_mm: Diameter,
+  friction_n: Friction,  // The seals resist movement in either direction by this much.
+}
+  where compressed_mm < extended_mm, "compressed_mm must be below extended_mm",
+    extended_n <= compressed_n, "compressed_n can't be below extended_n"
+
+pub Strut is csv.Csv
+
+pub table Problem | message: LogLine {
+  empty           | "the catalog has no struts"
+}
+
+Problem is Shown {
+  fn text(self) -> LogLine { @message }
+}
+
+pub fn parse(text: Str) -> List<Strut> {
+  struts = csv.decode<Strut>(text, ',', csv.RecordOptions { trim_cells: true })
+  if struts.is_empty() { fail Problem.empty }
+  struts
+}
+
+fn micrometers(tenths_of_mm: Int) -> Int { tenths_of_mm * (micrometers_per_mm / 10) }
+
+// These are in micrometers.
+pub fn Strut.extended(self) -> Int { micrometers(@extended_mm.units) }
+pub fn Strut.compressed(self) -> Int { micrometers(@compressed_mm.units) }
+pub fn Strut.radius(self) -> Radius { micrometers(@diameter_mm.units) / 2 }
+
+// In hundredths of a kelvin.
+pub fn absolute(temperature: Celsius) -> Int { temperature * 100 + 27_315 }
+
+pub const rated_temperature: Celsius = 20
+
+// Returns the gas's push in millinewtons, at a length in micrometers. It's a straight line between
+// the catalog's two forces, and is in proportion to the absolute temperature.
+pub fn Strut.push(self, length: Int, temperature: Celsius) -> Int {
+  require @compressed() <= length <= @extended()
+
+  gain = (@compressed_n - @extended_n) * 1000
+  rated = @extended_n * 1000 + gain * (@extended() - length) / (@extended() - @compressed())
+  rated * absolute(temperature) / absolute(rated_temperature)
+}
+
+pub proof fn pushes_harder_when_warm(strut: Strut, length: Int, cooler: Celsius, warmer: Celsius) {
+  require strut.compressed() <= length <= strut.extended(), cooler <= warmer
+  claim 0 < strut.push(length, cooler) <= strut.push(length, warmer)
+}

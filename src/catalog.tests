@@ -1,0 +1,33 @@
+import ./samples { catalog_csv, example_struts }
+
+test "the push follows the catalog, and the gas law" {
+  strut = example_struts()[0]  // It pushes with 400 N at 385 mm, and 520 N at 235 mm.
+  expect strut.push(385_000, 20) == 400_000
+  expect strut.push(310_000, 20) == 460_000
+  expect strut.push(235_000, 20) == 520_000
+  expect strut.push(385_000, 65) == 461_402
+  expect strut.push(385_000, -5) == 365_887
+}
+
+test "a spreadsheet's export is read, whatever its order of columns" {
+  header =
+    "\u{feff}price,name,friction_n,diameter_mm,compressed_n,extended_n,compressed_mm,extended_mm"
+  [strut] = parse("{header}\r\n$40,\"A, long\",0,18.5, 520,400,235.5,385\r\n") else panic("one row")
+  expect strut.name == "A, long" and strut.radius() == 9_250
+  expect strut.compressed() == 235_500 and strut.extended() == 385_000
+}
+
+fn complaint(text: Str) -> Text {
+  _ = parse(text) catch e { return "{e}" }
+  "accepted"
+}
+
+test "a mistake is named" {
+  expect complaint(catalog_csv.lines()[0]) == "the catalog has no struts"
+  expect complaint(catalog_csv.replace("385,235", "385,385"))
+    == "compressed_mm must be below extended_mm, on line 2"
+  expect complaint(catalog_csv.replace("600,780", "780,600"))
+    == "compressed_n can't be below extended_n, on line 4"
+  expect complaint(catalog_csv.replace("1400,2000", "-1,2000")).contains("must be 1 to 100000")
+  expect complaint(catalog_csv.replace("diameter_mm", "tube")).contains("diameter_mm")
+}
