@@ -1,6 +1,7 @@
-// The example files, for the tests of other modules.
+// Jobs and struts for the tests of other modules.
+import ./balance { Placement }
 import ./catalog { Strut }
-import ./job { Job }
+import ./job { Job, RampArea, RampSpot, VanArea, VanSpot }
 
 pub const job_json: Str = embed "../examples/job.json"
 pub const catalog_csv: Str = embed "../examples/struts.csv"
@@ -11,4 +12,42 @@ pub fn example_job() -> Job {
 
 pub fn example_struts() -> List<Strut> {
   catalog.parse(catalog_csv) catch _ { panic("the example is valid") }
+}
+
+// A ramp that's easy to work out by hand. Its weight has a moment of 196.133 N·m when it's level.
+pub fn plain_job() -> Job {
+  Job {
+    mass_kg: 40,
+    hinge: VanSpot { x: 0, y: 0 },
+    center_of_mass: RampSpot { along: 500, above: 0 },
+    handle: RampSpot { along: 1000, above: 0 },
+    lowered_deg: 0,
+    stowed_deg: 90,
+    coldest_c: 0,
+    hottest_c: 20,
+    strut_count: 2,
+    van_areas: [VanArea { name: "bracket", x: (-10, 10), y: (-310, -290) }],
+    ramp_areas: [RampArea { name: "rail", along: (390, 410), above: (0, 5) }],
+    clear_space: [],
+  }
+}
+
+// On that ramp, this strut is 500 mm long with an arm of 240 mm when lowered, and 700 mm long with
+// no arm when stowed.
+pub fn plain_placement() -> Placement {
+  strut = Strut {
+    name: "plain",
+    extended_mm: 710,
+    compressed_mm: 490,
+    extended_n: 300,
+    compressed_n: 300,
+    diameter_mm: 20,
+    friction_n: 25,
+  }
+
+  Placement {
+    strut,
+    van_hole: VanSpot { x: 0, y: -300 },
+    ramp_hole: RampSpot { along: 400, above: 0 },
+  }
 }

@@ -1,0 +1,115 @@
+// Balances the moments about the hinge, for one placement at one angle and temperature.
+//
+// Forces are in millinewtons and lengths in micrometers, so moments are in nanonewton-meters.
+import ./catalog { Strut }
+import ./geometry { Angle, Point, Segment }
+import ./job { Celsius, Job, RampSpot, VanSpot }
+
+// Every strut on the ramp is the same, and has the same holes when seen from the side.
+pub data Placement { strut: Strut, van_hole: VanSpot, ramp_hole: RampSpot }
+
+// The force at the handle that keeps the ramp moving slowly, at right angles to the line from the
+// hinge. It's positive toward stowed and negative toward lowered.
+pub data HandForces { raising: Int, lowering: Int }
+
+// What the ramp does if it's let go.
+pub type Motion = falls | stays | rises
+
+pub fn Placement.axis(self, job: Job, angle: Angle) -> Segment {
+  Segment { from: Point.from_mm(@van_hole.x, @van_hole.y), to: job.locate(@ramp_hole, angle) }
+}
+
+// A strut only has a force at a length that it can reach.
+pub fn reaches(job: Job, placement: Placement, angle: Angle) -> Bool {
+  placement.strut.compressed() <= placement.axis(job, angle).length() <= placement.strut.extended()
+}
+
+// The distance from the hinge to the handle.
+pub fn handle_arm(job: Job) -> Int {
+  handle = Point.from_mm(job.handle.along, job.handle.above)
+  Segment { from: Point { x: 0, y: 0 }, to: handle }.length()
+}
+
+// This is positive when the weight lowers the ramp.
+pub fn weight_moment(job: Job, angle: Angle) -> Int {
+  weight = job.mass_kg.units * 980_665 / 100_000  // Standard gravity is 9.80665 mN per gram.
+  weight * geometry.turned(job.center_of_mass.along, job.center_of_mass.above, angle).x
+}
+
+pub fn hinge_friction(job: Job) -> Int { job.hinge_friction_nm.units * 1_000_000 }
+
+// Returns the moment that the weight has left over after the struts' push, ignoring friction.
+pub fn net_moment(job: Job, placement: Placement, angle: Angle, temperature: Celsius) -> Int {
+  require reaches(job, placement, angle)
+
+  axis = placement.axis(job, angle)
+  leverage = job.strut_count * axis.lever_arm(job.pivot())
+  weight_moment(job, angle) - placement.strut.push(axis.length(), temperature) * leverage
+}
+
+pub fn hand_forces(
+  job: Job,
+  placement: Placement,
+  angle: Angle,
+  temperature: Celsius,
+) -> HandForces {
+  require reaches(job, placement, angle)
+
+  arm = placement.axis(job, angle).lever_arm(job.pivot())
+  seals = job.strut_count * placement.strut.friction_n * 1000 * arm.abs()
+  at_handle(job, net_moment(job, placement, angle, temperature), seals + hinge_friction(job))
+}
+
+// Returns the forces on a ramp that has no struts.
+pub fn unaided_forces(job: Job, angle: Angle) -> HandForces {
+  at_handle(job, weight_moment(job, angle), hinge_friction(job))
+}
+
+fn at_handle(job: Job, net: Int, friction: Int) -> HandForces {
+  HandForces {
+    raising: (net + friction) / handle_arm(job),
+    lowering: (net - friction) / handle_arm(job),
+  }
+}
+
+pub fn HandForces.largest(self) -> Int { max(@raising.abs(), @lowering.abs()) }
+
+// A ramp moves by itself when the hand has to hold it back.
+pub fn HandForces.motion(self) -> Motion {
+  if @lowering > 0 { :falls } else if @raising < 0 { :rises } else { :stays }
+}
+
+pub spec fn is_between(value: Int, one: Int, other: Int) -> Bool {
+  min(one, other) <= value <= max(one, other)
+}
+
+// The coldest and hottest days are the only ones to check, because the rest lie between them.
+pub proof fn extremes_bound_the_moment(
+  job: Job,
+  placement: Placement,
+  angle: Angle,
+  temperature: Celsius,
+) {
+  require reaches(job, placement, angle), job.coldest_c <= temperature <= job.hottest_c
+
+  claim if net_moment(job, placement, angle, temperature) returns moment
+      and net_moment(job, placement, angle, job.coldest_c) returns cold
+      and net_moment(job, placement, angle, job.hottest_c) returns hot {
+    is_between(moment, cold, hot)
+  }
+
+  axis = placement.axis(job, angle)
+  catalog.pushes_harder_when_warm(placement.strut, axis.length(), job.coldest_c, temperature)
+  catalog.pushes_harder_when_warm(placement.strut, axis.length(), temperature, job.hottest_c)
+  scaling_keeps_between(
+    placement.strut.push(axis.length(), job.coldest_c),
+    placement.strut.push(axis.length(), temperature),
+    placement.strut.push(axis.length(), job.hottest_c),
+    job.strut_count * axis.lever_arm(job.pivot()),
+  )
+}
+
+proof fn scaling_keeps_between(low: Int, middle: Int, high: Int, factor: Int) {
+  require low <= middle <= high
+  claim is_between(middle * factor, low * factor, high * factor)
+}
