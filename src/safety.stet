@@ -1,0 +1,125 @@
+// The rules that a placement has to keep. A Design is a placement that keeps all of them.
+import ./balance { Placement }
+import ./geometry { Angle, micrometers_per_mm }
+import ./job { Job, is_checked }
+
+// They're checked in this order.
+pub type Rule = inside_areas | within_stroke | out_of_clear_space | stays_down
+
+// Only `approve` makes one of these, and only one of these can be printed.
+pub type Design { pub readonly job: Job, pub readonly placement: Placement }
+  claim has_holes_in_areas(@job, @placement)
+  claim never_reaches_its_ends(@job, @placement)
+  claim never_enters_clear_space(@job, @placement)
+  claim never_rises_when_lowered(@job, @placement)
+
+spec fn has_holes_in_areas(job: Job, placement: Placement) -> Bool {
+  (van, ramp) = (placement.van_hole, placement.ramp_hole)
+  (any area in job.van_areas {
+    area.x.0 <= van.x <= area.x.1 and area.y.0 <= van.y <= area.y.1
+  })
+    and any area in job.ramp_areas {
+      area.along.0 <= ramp.along <= area.along.1 and area.above.0 <= ramp.above <= area.above.1
+    }
+}
+
+spec fn never_reaches_its_ends(job: Job, placement: Placement) -> Bool {
+  margin = job.stroke_margin_mm * 1000
+  every angle: Angle {
+    if is_checked(job, angle) {
+      placement.axis(job, angle).length() >= placement.strut.compressed_mm.units * 100 + margin
+        and placement.axis(job, angle).length() <= placement.strut.extended_mm.units * 100 - margin
+    }
+  }
+}
+
+spec fn never_enters_clear_space(job: Job, placement: Placement) -> Bool {
+  radius = placement.strut.diameter_mm.units * 50
+  every angle: Angle {
+    if is_checked(job, angle) {
+      every space in job.clear_space {
+        geometry.rod_stays_out(placement.axis(job, angle), radius, space.rectangle())
+      }
+    }
+  }
+}
+
+// At every temperature, the hand has to lift the lowered ramp, with at least the job's margin.
+spec fn never_rises_when_lowered(job: Job, placement: Placement) -> Bool {
+  every temperature in job.coldest_c..=job.hottest_c {
+    if balance.hand_forces(job, placement, job.lowered(), temperature) returns forces {
+      forces.motion() != :rises and forces.raising >= job.hold_down_n * 1000
+    }
+  }
+}
+
+pub fn approve(job: Job, placement: Placement) -> Design {
+  claim if succeeds { result.job == job and result.placement == placement }
+
+  if first_broken_rule(job, placement) is some(rule) { fail rule }
+  Design { job, placement }
+}
+
+pub fn first_broken_rule(job: Job, placement: Placement) -> Rule? {
+  claim if result is none {
+    has_holes_in_areas(job, placement)
+      and never_reaches_its_ends(job, placement)
+      and never_enters_clear_space(job, placement)
+      and never_rises_when_lowered(job, placement)
+  }
+
+  if not is_inside_areas(job, placement) { return :inside_areas }
+  if not is_within_stroke(job, placement) { return :within_stroke }
+  if not is_out_of_clear_space(job, placement) { return :out_of_clear_space }
+  if not stays_down(job, placement) { return :stays_down }
+  none
+}
+
+fn is_inside_areas(job: Job, placement: Placement) -> Bool {
+  claim result == has_holes_in_areas(job, placement)
+
+  job.van_areas.any(area => area.has(placement.van_hole))
+    and job.ramp_areas.any(area => area.has(placement.ramp_hole))
+}
+
+fn is_within_stroke(job: Job, placement: Placement) -> Bool {
+  claim if result { never_reaches_its_ends(job, placement) }
+
+  margin = job.stroke_margin_mm * micrometers_per_mm
+  shortest = placement.strut.compressed() + margin
+  longest = placement.strut.extended() - margin
+  job.checked_angles().all(angle => shortest <= placement.axis(job, angle).length() <= longest)
+}
+
+fn is_out_of_clear_space(job: Job, placement: Placement) -> Bool {
+  claim if result { never_enters_clear_space(job, placement) }
+
+  job.checked_angles().all(angle => {
+    axis = placement.axis(job, angle)
+    job.clear_space.all(space => axis.clears(placement.strut.radius(), space.rectangle()))
+  })
+}
+
+// Friction gets no credit here, since it fades with wear and vibration. The coldest day is checked
+// too, for a ramp that's held down by its struts and not by its weight.
+fn stays_down(job: Job, placement: Placement) -> Bool {
+  require balance.reaches(job, placement, job.lowered())
+  claim if result { never_rises_when_lowered(job, placement) }
+
+  needed = hold_down_moment(job)
+  hot = balance.net_moment(job, placement, job.lowered(), job.hottest_c)
+  cold = balance.net_moment(job, placement, job.lowered(), job.coldest_c)
+
+  prove every temperature in job.coldest_c..=job.hottest_c {
+    if balance.net_moment(job, placement, job.lowered(), temperature) returns moment {
+      moment >= min(hot, cold)
+    }
+  } by {
+    balance.extremes_bound_the_moment(job, placement, job.lowered(), temperature)
+  }
+
+  hot >= needed and cold >= needed
+}
+
+// The least moment that has to hold the lowered ramp down.
+pub fn hold_down_moment(job: Job) -> Int { job.hold_down_n * 1000 * balance.handle_arm(job) }

@@ -1,0 +1,77 @@
+import ./catalog { Strut }
+import ./job { RampSpot, Span, VanArea, VanSpot }
+import ./samples { plain_job, plain_placement }
+
+fn with_strut(strut: Strut) -> Placement { Placement { ..plain_placement(), strut } }
+
+test "a safe placement is approved, and an unsafe one isn't" {
+  expect approve(plain_job(), plain_placement()).placement == plain_placement()
+  expect approve(Job { ..plain_job(), mass_kg: 1 }, plain_placement()) fails :stays_down
+}
+
+test "a hole may be on an area's edge, but not past it" {
+  job = Job { ..plain_job(), stroke_margin_mm: 1 }
+  safe = plain_placement()
+  expect first_broken_rule(job, Placement { ..safe, van_hole: VanSpot { x: 10, y: -300 } }) is none
+  expect first_broken_rule(job, Placement { ..safe, van_hole: VanSpot { x: 11, y: -300 } })
+    == :inside_areas
+  expect first_broken_rule(job, Placement { ..safe, ramp_hole: RampSpot { along: 400, above: -1 } })
+    == :inside_areas
+}
+
+// The plain strut has exactly the margin to spare at each end.
+test "a strut can't use the margin at either end of its stroke" {
+  strut = plain_placement().strut
+  expect first_broken_rule(plain_job(), with_strut(Strut { ..strut, compressed_mm: 490.1 }))
+    == :within_stroke
+  expect first_broken_rule(plain_job(), with_strut(Strut { ..strut, extended_mm: 709.9 }))
+    == :within_stroke
+}
+
+test "a strut that fits at both ends of the swing can still overextend in the middle" {
+  job = Job { ..plain_job(), stowed_deg: 180 }
+  placement = with_strut(Strut { ..plain_placement().strut, extended_mm: 600 })
+  expect first_broken_rule(job, placement) == :within_stroke
+}
+
+fn with_clear_space(x: Span, y: Span) -> Job {
+  far_away = VanArea { name: "far away", x: (-3000, -2000), y: (0, 100) }
+  Job { ..plain_job(), clear_space: [far_away, VanArea { name: "bay", x, y }] }
+}
+
+test "the clear space is kept from the strut's surface, all through the swing" {
+  // The stowed strut is upright at x = 0, and is 20 mm thick.
+  expect first_broken_rule(with_clear_space((-900, -11), (0, 900)), plain_placement()) is none
+  expect first_broken_rule(with_clear_space((-900, -10), (0, 900)), plain_placement())
+    == :out_of_clear_space
+
+  // Only the middle of the strut passes through this, in the middle of the swing.
+  expect first_broken_rule(with_clear_space((150, 151), (0, 1)), plain_placement())
+    == :out_of_clear_space
+}
+
+test "a ramp that stays down on a mild day is rejected if it would rise on a hot one" {
+  // 2 × 350 N × 0.24 m reaches the weight's 196.133 N·m at 69.1 °C. Friction would still hold it.
+  placement = with_strut(Strut { ..plain_placement().strut, extended_n: 350, compressed_n: 350 })
+  job = Job { ..plain_job(), hold_down_n: 0 }
+  expect first_broken_rule(Job { ..job, hottest_c: 69 }, placement) is none
+  expect first_broken_rule(Job { ..job, hottest_c: 70 }, placement) == :stays_down
+
+  // At 20 °C, it has 28.133 N to spare.
+  expect first_broken_rule(Job { ..job, hold_down_n: 28 }, placement) is none
+  expect first_broken_rule(Job { ..job, hold_down_n: 29 }, placement) == :stays_down
+}
+
+test "a counterweighted ramp that its struts hold down is rejected if it would rise in the cold" {
+  job = Job {
+    ..plain_job(),
+    center_of_mass: RampSpot { along: -330, above: 0 },
+    van_areas: [VanArea { name: "pillar", x: (0, 0), y: (300, 300) }],
+    stowed_deg: 1,
+    stroke_margin_mm: 1,
+  }
+
+  placement = Placement { ..plain_placement(), van_hole: VanSpot { x: 0, y: 300 } }
+  expect first_broken_rule(Job { ..job, coldest_c: 20 }, placement) is none
+  expect first_broken_rule(job, placement) == :stays_down
+}
