@@ -1,0 +1,62 @@
+// A block is a set of hole pairs: any hole in a rectangle on the van, with any in one on the ramp.
+import ./balance { Placement }
+import ./catalog { Strut }
+import ./job { Job, RampSpot, Span, VanSpot }
+
+pub data Block { x: Span, y: Span, along: Span, above: Span }
+
+pub spec fn Block.has(self, van: VanSpot, ramp: RampSpot) -> Bool {
+  @x.0 <= van.x <= @x.1
+    and @y.0 <= van.y <= @y.1
+    and @along.0 <= ramp.along <= @along.1
+    and @above.0 <= ramp.above <= @above.1
+}
+
+// Returns blocks that together hold every pair of holes that the job allows.
+pub fn all_of(job: Job) -> List<Block> {
+  job.van_areas.flat_map(van => {
+    job.ramp_areas.map(ramp => Block { x: van.x, y: van.y, along: ramp.along, above: ramp.above })
+  })
+}
+
+pub fn width(span: Span) -> Int { span.1 - span.0 }
+
+// Cuts the block across its longest side, where the van's sides count `van_weight` times their
+// length. Returns none if it holds only one pair.
+pub fn Block.halves(self, van_weight: F64) -> (Block, Block)? {
+  claim if result is some((first, second)) {
+    every van: VanSpot, ramp: RampSpot {
+      @has(van, ramp) == (first.has(van, ramp) or second.has(van, ramp))
+    }
+  }
+
+  claim if result is none { [@x, @y, @along, @above].all(span => span.0 == span.1) }
+
+  van_side = max(width(@x), width(@y))
+  ramp_side = max(width(@along), width(@above))
+  if van_side == 0 and ramp_side == 0 { return none }
+
+  if van_side > 0 and (ramp_side == 0 or F64(van_side) * van_weight >= F64(ramp_side)) {
+    if width(@x) == van_side {
+      (Block { ..self, x: lower_half(@x) }, Block { ..self, x: upper_half(@x) })
+    } else {
+      (Block { ..self, y: lower_half(@y) }, Block { ..self, y: upper_half(@y) })
+    }
+  } else if width(@along) == ramp_side {
+    (Block { ..self, along: lower_half(@along) }, Block { ..self, along: upper_half(@along) })
+  } else {
+    (Block { ..self, above: lower_half(@above) }, Block { ..self, above: upper_half(@above) })
+  }
+}
+
+fn lower_half(span: Span) -> Span { (span.0, span.0 + width(span) / 2) }
+fn upper_half(span: Span) -> Span { (span.0 + width(span) / 2 + 1, span.1) }
+
+// Puts a strut in the block's first pair of holes.
+pub fn Block.placement(self, strut: Strut) -> Placement {
+  Placement {
+    strut,
+    van_hole: VanSpot { x: @x.0, y: @y.0 },
+    ramp_hole: RampSpot { along: @along.0, above: @above.0 },
+  }
+}

@@ -1,0 +1,79 @@
+import ./geometry { Point, Segment }
+import ./samples { plain_job, plain_placement }
+import ./scenes
+import ./swing
+
+fn widened(span: Span, amount: Int) -> Span { (span.0 - amount, span.1 + amount / 3) }
+
+// Returns bounds that look at every angle.
+fn watchful(job: Job, strut: Strut) -> Bounds {
+  var bounds = Bounds(job, strut)
+  bounds.watched = bounds.unwatched
+  bounds
+}
+
+test "no safe design is lighter than the bound of a block that holds it" (seed: u32) {
+  scene = scenes.small(seed)
+  (van, ramp) = (scene.job.van_areas[0], scene.job.ramp_areas[0])
+  strut = scene.struts[0]
+  lightest = scenes.safe_forces(scene.job, strut, van, ramp).min() else return
+  bounds = watchful(scene.job, strut)
+  for van_growth in [0, 3, 40, 900] {
+    for ramp_growth in [0, 3, 40, 900] {
+      block = Block {
+        x: widened(van.x, van_growth),
+        y: widened(van.y, van_growth),
+        along: widened(ramp.along, ramp_growth),
+        above: widened(ramp.above, ramp_growth),
+      }
+
+      expect bounds.least_force(block, F64.infinity()) is some(least)
+        and least <= F64(lightest) / 1000.0
+    }
+  }
+}
+
+test "the bound of one safe pair is just below its worst force" (seed: u32) {
+  scene = scenes.small(seed)
+  (van, ramp) = (scene.job.van_areas[0], scene.job.ramp_areas[0])
+  pair = Block {
+    x: (van.x.0, van.x.0),
+    y: (van.y.1, van.y.1),
+    along: (ramp.along.0, ramp.along.0),
+    above: (ramp.above.1, ramp.above.1),
+  }
+
+  design = safety.approve(scene.job, pair.placement(scene.struts[0])) catch _ { return }
+  force = F64(swing.worst_force(design)) / 1000.0
+  expect watchful(scene.job, scene.struts[0]).least_force(pair, F64.infinity()) is some(least)
+    and force * 0.9 - 1.0 <= least <= force
+}
+
+type Offset = Int where -300 <= it <= 300
+
+test "the range of lever arms holds the exact arm of each corner of a block" (
+  van: (Offset, Offset),
+  ramp: (Offset, Offset),
+  sizes: (u8, u8, u8, u8),
+) {
+  block = Block {
+    x: (van.0, van.0 + Int(sizes.0)),
+    y: (van.1, van.1 + Int(sizes.1)),
+    along: (ramp.0, ramp.0 + Int(sizes.2)),
+    above: (ramp.1, ramp.1 + Int(sizes.3)),
+  }
+
+  holes = Bounds(plain_job(), plain_placement().strut).holes(block)
+  arms = holes.lever_arms(holes.ramp, holes.ramp.minus(holes.van).size())
+  for x in [block.x.0, block.x.1] {
+    for y in [block.y.0, block.y.1] {
+      for along in [block.along.0, block.along.1] {
+        for above in [block.above.0, block.above.1] {
+          axis = Segment { from: Point.from_mm(x, y), to: Point.from_mm(along, above) }
+          if axis.length() == 0 { continue }
+          expect arms.low <= millimeters(axis.lever_arm(plain_job().pivot())) <= arms.high
+        }
+      }
+    }
+  }
+}

@@ -1,0 +1,116 @@
+// Random jobs that are small enough to solve by trying every pair of holes. The struts and the
+// clear space are made to only just fit, so that the edge of each rule often runs through the
+// areas.
+import random { Rng }
+import ./balance { Placement }
+import ./catalog { Length, Strut }
+import ./job { Degrees, Job, Kilograms, NewtonMeters, RampArea, RampSpot, Span, VanArea, VanSpot }
+import ./samples { plain_job, plain_placement }
+import ./safety
+import ./swing
+
+pub data Scene { job: Job, struts: List<Strut> }
+
+fn between(edit rng: Rng, low: Int, high: Int) -> Int { low + rng.below(high - low + 1) }
+fn around(edit rng: Rng, middle: Int) -> Span { (middle - rng.below(3), middle + rng.below(3)) }
+
+pub fn small(seed: u32) -> Scene {
+  var rng = random.new(u64(seed))
+  reach = rng.choice([5, 60, 400]) else panic("there are three")
+  hinge = VanSpot { x: between(edit rng, -50, 50), y: between(edit rng, 0, 500) }
+  van_hole = VanSpot {
+    x: hinge.x + between(edit rng, -reach, reach),
+    y: hinge.y + between(edit rng, -reach, reach),
+  }
+
+  ramp_hole = RampSpot { along: between(edit rng, 0, 600), above: between(edit rng, -60, 60) }
+  lowered = between(edit rng, -300, 300)
+  coldest = between(edit rng, -20, 20)
+  var job = Job {
+    ..plain_job(),
+    mass_kg: Kilograms.units(between(edit rng, 5000, 80_000)),
+    hinge,
+    center_of_mass: RampSpot { along: between(edit rng, -50, 900), above: rng.below(100) },
+    lowered_deg: Degrees.units(lowered),
+    stowed_deg: Degrees.units(lowered + between(edit rng, 1, 1300)),
+    coldest_c: coldest,
+    hottest_c: coldest + rng.below(70),
+    strut_count: between(edit rng, 1, 3),
+    van_areas: [van_area(edit rng, van_hole), van_area(edit rng, van_hole)],
+    ramp_areas: [
+      RampArea {
+        name: "rail",
+        along: around(edit rng, ramp_hole.along),
+        above: around(edit rng, ramp_hole.above),
+      },
+    ],
+    hinge_friction_nm: NewtonMeters.units(rng.below(3000)),
+    stroke_margin_mm: between(edit rng, 1, 10),
+    hold_down_n: rng.below(20),
+  }
+
+  middle = Placement { ..plain_placement(), van_hole, ramp_hole }
+  if rng.below(2) == 0 { job.clear_space.push(space_near(edit rng, job, middle)) }
+  struts: List<Strut> = [strut_for(edit rng, job, middle), strut_for(edit rng, job, middle)]
+  Scene { job, struts }
+}
+
+fn van_area(edit rng: Rng, near: VanSpot) -> VanArea {
+  x = near.x + between(edit rng, -2, 2)
+  VanArea { name: "bracket", x: around(edit rng, x), y: around(edit rng, near.y) }
+}
+
+// Returns a space whose corner is about a strut's radius from the ramp hole, at some angle.
+fn space_near(edit rng: Rng, job: Job, middle: Placement) -> VanArea {
+  tip = job.locate(middle.ramp_hole, between(edit rng, job.lowered(), job.stowed()))
+  (x, y) = (tip.x / 1000 + between(edit rng, 7, 13), tip.y / 1000 + between(edit rng, 7, 13))
+  VanArea { name: "bay", x: (x, x + 300), y: (y, y + 300) }
+}
+
+fn strut_for(edit rng: Rng, job: Job, middle: Placement) -> Strut {
+  lengths = job.checked_angles().map(angle => middle.axis(job, angle).length() / 100)
+  margin = job.stroke_margin_mm * 10
+  compressed = max((lengths.min() else 0) - margin - between(edit rng, -10, 40), 10)
+  extended = max((lengths.max() else 0) + margin + between(edit rng, -10, 40), compressed + 1)
+
+  // The push is either arbitrary, or about as much as the lowered ramp can stand.
+  axis = middle.axis(job, job.lowered())
+  arm = if axis.length() > 0 { axis.lever_arm(job.pivot()) } else { 0 }
+  spare = balance.weight_moment(job, job.lowered()) - safety.hold_down_moment(job)
+  push = if arm > 0 and rng.below(3) > 0 {
+    (spare / arm / job.strut_count * 293 / (273 + job.hottest_c) / 1000).clamp(1, 50_000)
+  } else {
+    between(edit rng, 1, 1500)
+  }
+
+  Strut {
+    name: "random",
+    extended_mm: Length.units(extended),
+    compressed_mm: Length.units(compressed),
+    extended_n: push - rng.below(push) / 3,
+    compressed_n: push,
+    diameter_mm: 20,
+    friction_n: rng.below(60),
+  }
+}
+
+// Returns the worst force of each safe design for one strut, by trying every pair of holes.
+pub fn safe_forces(job: Job, strut: Strut, van: VanArea, ramp: RampArea) -> List<Int> {
+  var forces = List<Int>()
+  for x in van.x.0..=van.x.1 {
+    for y in van.y.0..=van.y.1 {
+      for along in ramp.along.0..=ramp.along.1 {
+        for above in ramp.above.0..=ramp.above.1 {
+          (van_hole, ramp_hole) = (VanSpot { x, y }, RampSpot { along, above })
+          design = safety.approve(job, Placement { strut, van_hole, ramp_hole }) catch _ {
+            continue
+          }
+
+          forces.push(swing.worst_force(design))
+        }
+      }
+    }
+  }
+
+  forces
+}

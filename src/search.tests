@@ -1,0 +1,69 @@
+import ./job { RampSpot, VanSpot }
+import ./samples { example_job, example_struts, plain_job, plain_placement }
+import ./scenes { Scene }
+
+fn lightest_by_brute_force(scene: Scene) -> Int? {
+  var forces = List<Int>()
+  for strut in scene.struts {
+    for van in scene.job.van_areas {
+      for ramp in scene.job.ramp_areas { forces += scenes.safe_forces(scene.job, strut, van, ramp) }
+    }
+  }
+
+  forces.min()
+}
+
+// Returns true if the scene has a safe design.
+fn check_against_brute_force(seed: u32) -> Bool {
+  scene = scenes.small(seed)
+  found = best_design(scene.job, scene.struts)
+  lightest = lightest_by_brute_force(scene) else {
+    expect found is none
+    return false
+  }
+
+  expect found is some(design)
+    and design.job == scene.job
+    and scene.struts.has(design.placement.strut)
+    and lightest <= swing.worst_force(design) <= lightest + 100
+  true
+}
+
+test "the search is within 0.1 N of trying every pair, and finds none only if that does" (
+  seed: u32,
+) {
+  set_time_limit(120s)
+  _ = check_against_brute_force(seed)
+}
+
+test "the random scenes include plenty with a design, and plenty without" {
+  set_time_limit(120s)
+  var solved = 0
+  for seed in 0..60 {
+    if check_against_brute_force(u32(seed)) { solved += 1 }
+  }
+
+  expect 15 <= solved <= 54
+}
+
+test "the example needs under 48 N" {
+  design = best_design(example_job(), example_struts()) else panic("the example has a design")
+  expect design.placement.strut.name == "GS28-300-1400"
+  expect 47_700 <= swing.worst_force(design) <= 47_877
+}
+
+test "a strut with less stroke than its two margins has no design" {
+  strut = Strut { ..plain_placement().strut, compressed_mm: 700 }
+  expect best_design(plain_job(), [strut]) is none
+}
+
+test "a hole may be on the hinge, where the strut does nothing" {
+  var job = plain_job()
+  job.van_areas[0].x = (0, 0)
+  job.van_areas[0].y = (0, 0)
+  job.ramp_areas[0].along = (0, 501)  // At some angles, 500 mm rounds to just inside the margin.
+  job.ramp_areas[0].above = (0, 0)
+  design = best_design(job, [plain_placement().strut]) else panic("501 mm is in the stroke")
+  expect design.placement.van_hole == VanSpot { x: 0, y: 0 }
+  expect design.placement.ramp_hole == RampSpot { along: 501, above: 0 }
+}
