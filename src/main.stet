@@ -1,4 +1,4 @@
-// ramp-struts JOB CATALOG
+// ramp-struts [--step N] JOB CATALOG
 //
 // Reads the two files, searches for a design, and prints it.
 import cli
@@ -11,8 +11,9 @@ import ./search
 
 // Places gas struts on a folding van ramp, so that it takes little hand force in any season.
 data Options {
-  job: cli.File,      // the ramp and its mounting areas, as JSON
-  catalog: cli.File,  // the struts to choose from, as CSV
+  job: cli.File,          // the ramp and its mounting areas, as JSON
+  catalog: cli.File,      // the struts to choose from, as CSV
+  step: report.Step = 5,  // the degrees between the rows of the force table
 }
 
 Options is cli.Cli { job as "JOB", catalog as "CATALOG" }
@@ -33,7 +34,7 @@ fn run(options: Options) {
   }
 
   design = search.best_design(ramp, struts) else fail Failure.no_design("there's no safe design")
-  output = report.text(design)
+  output = report.text(design, options.step)
   io.with_stdout(printer => printer(output)) catch e {
     fail Failure.write_failed("the output is incomplete: {e.text()}")
   }

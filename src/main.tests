@@ -11,7 +11,9 @@ fn with_files(job_text: Str, catalog_text: Str, scene: fn()) {
 test "the example's design is printed" with scenarios {
   design = search.best_design(example_job(), example_struts()) else panic("it has a design")
   with_files(job_json, catalog_csv, () => {
-    expect run_command("job.json struts.csv") == CommandResult { stdout: report.text(design) }
+    expect run_command("job.json struts.csv") == CommandResult { stdout: report.text(design, 5) }
+    expect run_command("--step 1 job.json struts.csv").stdout == report.text(design, 1)
+    expect run_command("--step 0 job.json struts.csv").exit_code == 2
   })
 }
 
@@ -56,7 +58,7 @@ fn damaged(text: Str, position: u16, new_byte: u8?) -> Text {
 fn report_size(job_text: Str, catalog_text: Str) -> Int? {
   ramp = job.parse(job_text) catch _ { return none }
   struts = catalog.parse(catalog_text) catch _ { return none }
-  report.text(try search.best_design(ramp, struts)).size
+  report.text(try search.best_design(ramp, struts), 1).size
 }
 
 test "damaged input doesn't crash or hang the program" (position: u16, new_byte: u8?) {

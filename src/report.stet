@@ -1,14 +1,25 @@
 // What the workshop reads. It's made from a Design alone, so it can't show an unchecked placement.
 import printf
 import unicode
-import ./balance
+import ./balance { Motion }
 import ./figures { celsius, degrees, hand_force }
 import ./geometry { Angle }
 import ./safety { Design }
-import ./swing
+import ./swing { Stretch }
 
-pub fn text(design: Design) -> Text {
-  [summary(design), drilling(design), margins(design)].join("\n")
+// The degrees between the rows of the force table.
+pub type Step = Int where 1 <= it <= 90
+
+pub fn text(design: Design, step: Step) -> Text {
+  parts: List<Text> = [
+    summary(design),
+    drilling(design),
+    margins(design),
+    self_motion(design),
+    force_table(design, step),
+  ]
+
+  parts.join("\n")
 }
 
 fn section(title: Str, body: Str) -> Text {
@@ -70,4 +81,63 @@ fn margins(design: Design) -> Text {
   ]
 
   section("Margins", lines.join("\n"))
+}
+
+fn self_motion(design: Design) -> Text {
+  var rows = List<List<Text>>()
+  for temperature in [design.job.coldest_c, design.job.hottest_c] {
+    for i, stretch in swing.stretches(design, temperature) {
+      day = if i == 0 { "At {celsius(temperature)}" } else { "" }
+      rows.push([day, describe(stretch.motion), angle_range(stretch)])
+    }
+  }
+
+  section("If the ramp is let go", unicode.format_table(rows, []))
+}
+
+fn describe(motion: Motion) -> Text {
+  match motion {
+    :falls => "it falls by itself"
+    :stays => "it stays put"
+    :rises => "it rises by itself"
+  }
+}
+
+fn angle_range(stretch: Stretch) -> Text {
+  if stretch.from == stretch.to { return "at {degrees(stretch.from)}" }
+  "from {degrees(stretch.from)} to {degrees(stretch.to)}"
+}
+
+// Whatever the step, the table has both ends of the swing and its hardest angle.
+fn force_table(design: Design, step: Step) -> Text {
+  job = design.job
+  (cold, hot) = (celsius(job.coldest_c), celsius(job.hottest_c))
+  always = [job.lowered(), job.stowed(), hardest_angle(design)]
+  var rows: List<List<Text>> = [
+    ["", "Strut", "Raising", "Lowering", "Raising", "Lowering", "Raising with"],
+    ["Angle", "length, mm", "at {cold}", "at {cold}", "at {hot}", "at {hot}", "no struts"],
+  ]
+
+  for angle in job.checked_angles() {
+    if angle % (step * 10) == 0 or always.has(angle) { rows.push(force_row(design, angle)) }
+  }
+
+  section(
+    "Hand force in newtons (above zero is toward stowed, and below zero is toward lowered)",
+    unicode.format_table(rows, List.filled(rows[0].size, unicode.Align.right)),
+  )
+}
+
+fn force_row(design: Design, angle: Angle) -> List<Text> {
+  cold = swing.forces(design, angle, design.job.coldest_c)
+  hot = swing.forces(design, angle, design.job.hottest_c)
+  [
+    degrees(angle),
+    figures.length(design.placement.axis(design.job, angle).length()),
+    hand_force(cold.raising),
+    hand_force(cold.lowering),
+    hand_force(hot.raising),
+    hand_force(hot.lowering),
+    hand_force(balance.unaided_forces(design.job, angle).raising),
+  ]
 }

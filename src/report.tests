@@ -1,3 +1,4 @@
+import ./job { Job, RampSpot }
 import ./samples { plain_job, plain_placement }
 
 fn plain_design() -> Design {
@@ -37,6 +38,30 @@ test "a name can't forge a line of the report" {
   var placement = plain_placement()
   job.van_areas[0].name = "a\nb\u{1b}[2J"
   placement.strut.name = "a\nb\u{1b}[2J"
-  forged = text(safety.approve(job, placement))
-  expect forged.lines().size == text(plain_design()).lines().size and not forged.contains("\u{1b}")
+  forged = text(safety.approve(job, placement), 5)
+  expect forged.lines().size == text(plain_design(), 5).lines().size
+    and not forged.contains("\u{1b}")
+}
+
+test "the force table has a row at each step, at both ends and at the hardest angle" {
+  expect force_table(plain_design(), 60).lines()[1..] == [
+    "              Strut  Raising  Lowering   Raising  Lowering  Raising with",
+    "  Angle  length, mm  at 0 °C   at 0 °C  at 20 °C  at 20 °C     no struts",
+    "     0°       500.0     74.0      50.0      64.2      40.2         196.2",
+    "    21°       579.6     84.8      65.4      76.9      57.5         183.2",
+    "    60°       676.6     53.0      44.1      49.3      40.5          98.1",
+    "    90°       700.0      0.0       0.0       0.0       0.0           0.0",
+  ]
+}
+
+test "the angles at which the ramp moves by itself are given for both extremes" {
+  job = Job { ..plain_job(), center_of_mass: RampSpot { along: 500, above: 100 } }
+  expect self_motion(safety.approve(job, plain_placement())).lines()[4..] == [
+    "  At 20 °C  it falls by itself  from 0° to 64°",
+    "            it stays put        from 65° to 68°",
+    "            it rises by itself  from 69° to 90°",
+  ]
+
+  expect self_motion(plain_design()).lines()[1..3]
+    == ["  At 0 °C   it falls by itself  from 0° to 89°", "            it stays put        at 90°"]
 }
