@@ -2,8 +2,10 @@
 import printf
 import unicode
 import ./balance { Motion }
+import ./chart { Sample }
 import ./figures { celsius, degrees, hand_force }
 import ./geometry { Angle }
+import ./job { Celsius }
 import ./safety { Design }
 import ./swing { Stretch }
 
@@ -16,6 +18,7 @@ pub fn text(design: Design, step: Step) -> Text {
     drilling(design),
     margins(design),
     self_motion(design),
+    force_curves(design),
     force_table(design, step),
   ]
 
@@ -106,6 +109,21 @@ fn describe(motion: Motion) -> Text {
 fn angle_range(stretch: Stretch) -> Text {
   if stretch.from == stretch.to { return "at {degrees(stretch.from)}" }
   "from {degrees(stretch.from)} to {degrees(stretch.to)}"
+}
+
+fn force_curves(design: Design) -> Text {
+  cold = curve(design, design.job.coldest_c)
+  hot = curve(design, design.job.hottest_c)
+  scale = chart.Scale(cold + hot)
+  section("Hand force at {celsius(design.job.coldest_c)} ({chart.legend})", scale.draw(cold))
+    + "\n"
+    + section("Hand force at {celsius(design.job.hottest_c)} ({chart.legend})", scale.draw(hot))
+}
+
+fn curve(design: Design, temperature: Celsius) -> List<Sample> {
+  design.job.checked_angles().map(angle => {
+    Sample { angle, forces: swing.forces(design, angle, temperature) }
+  })
 }
 
 // Whatever the step, the table has both ends of the swing and its hardest angle.

@@ -65,3 +65,14 @@ test "the angles at which the ramp moves by itself are given for both extremes" 
   expect self_motion(plain_design()).lines()[1..3]
     == ["  At 0 °C   it falls by itself  from 0° to 89°", "            it stays put        at 90°"]
 }
+
+// The raising force peaks at 84.8 N when it's cold, and below 70 N at 60 °C.
+test "each day has its own curves, on one scale" {
+  var job = plain_job()
+  job.hottest_c = 60
+  lines = force_curves(safety.approve(job, plain_placement())).lines()
+  hot = lines.find("Hand force at 60 °C ({chart.legend})") else panic("the hot day has a title")
+  expect lines[0] == "Hand force at 0 °C ({chart.legend})"
+  expect lines[1].starts_with("  80 N |") and lines[1].contains("^")
+  expect lines[hot + 1] == "  80 N |"
+}
