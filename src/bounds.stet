@@ -98,6 +98,17 @@ fn pose(job: Job, angle: Angle) -> Pose {
   }
 }
 
+// These two return bounds that ignore one rule.
+pub fn Bounds.without_clear_space(self) -> Bounds { Bounds { ..self, spaces: [] } }
+
+pub fn Bounds.without_hold_down(self) -> Bounds {
+  Bounds { ..self, watched: any_lift(@watched), unwatched: any_lift(@unwatched) }
+}
+
+fn any_lift(poses: [Pose]) -> List<Pose> {
+  poses.map(pose => Pose { ..pose, most_lift: F64.infinity() })
+}
+
 fn Vector.size(self) -> F64 { @dot(self).sqrt() }
 fn Vector.minus(self, other: Vector) -> Vector { Vector { x: @x - other.x, y: @y - other.y } }
 fn Vector.dot(self, other: Vector) -> F64 { @x * other.x + @y * other.y }

@@ -1,11 +1,12 @@
 // ramp-struts [--step N] JOB CATALOG
 //
-// Reads the two files, searches for a design, and prints it.
+// Reads the two files, searches for a design, and prints it or says why there's none.
 import cli
 import io
 import system
 import ./catalog
 import ./job
+import ./obstacle
 import ./report
 import ./search
 
@@ -25,6 +26,12 @@ fn read_text(file: cli.File) -> Text {
   io.read_text(file.path()) catch e { fail Failure.bad_input("{e}") }
 }
 
+fn print(output: Str) {
+  io.with_stdout(printer => printer(output)) catch e {
+    fail Failure.write_failed("the output is incomplete: {e.text()}")
+  }
+}
+
 fn run(options: Options) {
   job_text = read_text(options.job)
   ramp = job.parse(job_text) catch e { fail Failure.bad_input("{options.job.text()}: {e}") }
@@ -33,11 +40,12 @@ fn run(options: Options) {
     fail Failure.bad_input("{options.catalog.text()}: {e}")
   }
 
-  design = search.best_design(ramp, struts) else fail Failure.no_design("there's no safe design")
-  output = report.text(design, options.step)
-  io.with_stdout(printer => printer(output)) catch e {
-    fail Failure.write_failed("the output is incomplete: {e.text()}")
+  design = search.best_design(ramp, struts) else {
+    print(obstacle.explain(ramp, struts))
+    fail Failure.no_design("there's no safe design")
   }
+
+  print(report.text(design, options.step))
 }
 
 // Prints the message on standard error, with any control characters escaped, and returns the code.

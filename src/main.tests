@@ -23,10 +23,14 @@ test "files from Windows may begin with a byte-order mark" with scenarios {
   })
 }
 
-test "a job with no safe design prints no holes, and exits with 1" with scenarios {
-  with_files(job_json.replace("[150, 900]", "[2000, 2100]"), catalog_csv, () => {
-    expect run_command("job.json struts.csv")
-      == CommandResult { exit_code: 1, stderr: "ramp-struts: there's no safe design\n" }
+test "a job with no safe design prints the reason and no holes, and exits with 1" with scenarios {
+  one_strut = catalog_csv.lines()[..2].join("\n")
+  with_files(job_json.replace("[150, 900]", "[2000, 2100]"), one_strut, () => {
+    expect run_command("job.json struts.csv") == CommandResult {
+      exit_code: 1,
+      stdout: "GS18-150-400  bottoms out or overextends, wherever it's mounted\n",
+      stderr: "ramp-struts: there's no safe design\n",
+    }
   })
 }
 

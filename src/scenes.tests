@@ -94,23 +94,26 @@ fn strut_for(edit rng: Rng, job: Job, middle: Placement) -> Strut {
   }
 }
 
-// Returns the worst force of each safe design for one strut, by trying every pair of holes.
-pub fn safe_forces(job: Job, strut: Strut, van: VanArea, ramp: RampArea) -> List<Int> {
-  var forces = List<Int>()
+pub fn placements(strut: Strut, van: VanArea, ramp: RampArea) -> List<Placement> {
+  var all = List<Placement>()
   for x in van.x.0..=van.x.1 {
     for y in van.y.0..=van.y.1 {
       for along in ramp.along.0..=ramp.along.1 {
         for above in ramp.above.0..=ramp.above.1 {
           (van_hole, ramp_hole) = (VanSpot { x, y }, RampSpot { along, above })
-          design = safety.approve(job, Placement { strut, van_hole, ramp_hole }) catch _ {
-            continue
-          }
-
-          forces.push(swing.worst_force(design))
+          all.push(Placement { strut, van_hole, ramp_hole })
         }
       }
     }
   }
 
-  forces
+  all
+}
+
+// Returns the worst force of each safe design for one strut, by trying every pair of holes.
+pub fn safe_forces(job: Job, strut: Strut, van: VanArea, ramp: RampArea) -> List<Int> {
+  placements(strut, van, ramp).filter_map(placement => {
+    design = safety.approve(job, placement) catch _ { return none }
+    swing.worst_force(design)
+  })
 }
