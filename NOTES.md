@@ -12,3 +12,16 @@
 4. Every hole is at whole millimeters, inside a mounting area.
 5. The printed forces and angles are those of the printed holes and strut, and the worst hand force is never understated.
 6. No safe design is noticeably lighter to use than the printed one, and the workshop is told that there's no design only when there's none.
+
+## Other rules
+- Friction gets no credit for holding the lowered ramp down, since it fades with wear. The ramp has to stay down on the coldest day too.
+- Rising by itself is refused only at the lowered angle. Higher up it's allowed and reported, and so is a stowed ramp that falls by itself.
+- "Rises" means toward stowed, and "falls" toward lowered, even past upright.
+- A strut is as thick as its `diameter_mm` from end to end. The clear space is grown by half of that, with square corners, and touching it counts as entering it.
+- Hand forces are printed to 0.1 N, rounded away from zero. Margins and strut lengths are rounded down.
+- The force table always has both ends of the swing and the hardest angle, whatever `--step` is.
+- If the best design is no lighter than the ramp without struts, it's still printed, with a warning.
+- The same files always give the same design.
+- An unknown field in a job is an error, since it could be a misspelled margin. Extra columns in a catalog are ignored.
+- Each number has a range that's far wider than a ramp needs, such as 10 m either way for a position. One outside it is refused, with its name and range.
+- If the output can't be written, the exit code is 3.
