@@ -100,6 +100,8 @@ pub proof fn extremes_bound_the_moment(
 
   axis = placement.axis(job, angle)
   catalog.pushes_harder_when_warm(placement.strut, axis.length(), job.coldest_c, temperature)
+
+  // With the step above, this puts the push between those of the coldest and hottest days.
   catalog.pushes_harder_when_warm(placement.strut, axis.length(), temperature, job.hottest_c)
   scaling_keeps_between(
     placement.strut.push(axis.length(), job.coldest_c),
