@@ -1,4 +1,5 @@
 // Plane geometry in whole micrometers, so that the safety rules compare exact numbers.
+part proofs/geometry
 
 // A coordinate as the workshop measures it. Ten meters is more than any van needs.
 pub type Millimeters = Int where -10_000 <= it <= 10_000
@@ -61,46 +62,44 @@ spec fn is_within(from: Int, to: Int, part: Int, parts: Int, low: Int, high: Int
   (low - from) * parts <= (to - from) * part <= (high - from) * parts
 }
 
-// Says that no point of the segment is within `radius` of `space`, measured along both axes.
+// Says that the point `part / parts` of the way along the segment is within `radius` of `space`,
+// measured along both axes.
+spec fn rod_meets(axis: Segment, radius: Int, space: Rectangle, part: Int, parts: Int) -> Bool {
+  is_within(axis.from.x, axis.to.x, part, parts, space.low.x - radius, space.high.x + radius)
+    and is_within(axis.from.y, axis.to.y, part, parts, space.low.y - radius, space.high.y + radius)
+}
+
+// Says that no point of the segment is.
 pub spec fn rod_stays_out(axis: Segment, radius: Int, space: Rectangle) -> Bool {
-  (left, right) = (space.low.x - radius, space.high.x + radius)
-  (bottom, top) = (space.low.y - radius, space.high.y + radius)
   every part: Int, parts: Int {
-    if 0 <= part <= parts and parts > 0 {
-      not is_within(axis.from.x, axis.to.x, part, parts, left, right)
-        or not is_within(axis.from.y, axis.to.y, part, parts, bottom, top)
-    }
+    if 0 <= part <= parts and parts > 0 { not rod_meets(axis, radius, space, part, parts) }
   }
 }
 
 // Returns true if the segment misses `space` after that has grown by `radius` on every side.
 pub fn Segment.clears(self, radius: Radius, space: Rectangle) -> Bool {
-  claim if result { rod_stays_out(self, radius, space) }
+  claim result == rod_stays_out(self, radius, space)
 
-  left = space.low.x - radius
-  right = space.high.x + radius
-  bottom = space.low.y - radius
-  top = space.high.y + radius
-  is_apart(@from.x, @to.x, left, right)
-    or is_apart(@from.y, @to.y, bottom, top)
-    or passes_by(
-      @to.x - @from.x,
-      @to.y - @from.y,
-      left - @from.x,
-      right - @from.x,
-      bottom - @from.y,
-      top - @from.y,
-    )
+  // These are measured from the segment's start.
+  (x, y) = (@to.x - @from.x, @to.y - @from.y)
+  (left, right) = (space.low.x - radius - @from.x, space.high.x + radius - @from.x)
+  (bottom, top) = (space.low.y - radius - @from.y, space.high.y + radius - @from.y)
+  if is_apart(x, left, right) or is_apart(y, bottom, top) { return true }
+  if passes_by(x, y, left, right, bottom, top) { return true }
+
+  proof meets_unless_separated(x, y, left, right, bottom, top)
+  spec contact = first_contact(x, y, left, right, bottom, top)
+  prove rod_meets(self, radius, space, contact.part, contact.parts)
+  false
 }
 
-fn is_apart(from: Int, to: Int, low: Int, high: Int) -> Bool {
+// Returns true if nothing between 0 and `end` is in the range `low..=high`.
+fn is_apart(end: Int, low: Int, high: Int) -> Bool {
   claim every part: Int, parts: Int {
-    if result and 0 <= part <= parts and parts > 0 {
-      not is_within(from, to, part, parts, low, high)
-    }
+    if result and 0 <= part <= parts and parts > 0 { not is_within(0, end, part, parts, low, high) }
   }
 
-  max(from, to) < low or min(from, to) > high
+  max(0, end) < low or min(0, end) > high
 }
 
 // Returns true if all of a rectangle's corners are on one side of the line from (0, 0) to (x, y).
