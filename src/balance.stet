@@ -15,7 +15,13 @@ pub data HandForces { raising: Int, lowering: Int }
 // What the ramp does if it's let go.
 pub type Motion = falls | stays | rises
 
+// The strut runs from the van's hole to the ramp's, which turns about the hinge.
 pub fn Placement.axis(self, job: Job, angle: Angle) -> Segment {
+  claim result.from.x == @van_hole.x * 1000 and result.from.y == @van_hole.y * 1000
+  spec offset = geometry.turned(@ramp_hole.along, @ramp_hole.above, angle)
+  claim result.to.x == job.hinge.x * 1000 + offset.x
+  claim result.to.y == job.hinge.y * 1000 + offset.y
+
   Segment { from: Point.from_mm(@van_hole.x, @van_hole.y), to: job.locate(@ramp_hole, angle) }
 }
 

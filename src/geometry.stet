@@ -44,7 +44,12 @@ pub fn Segment.squared_length(self) -> Int {
 }
 
 // This is rounded down.
-pub fn Segment.length(self) -> Int { @squared_length().isqrt() }
+pub fn Segment.length(self) -> Int {
+  spec square = (@to.x - @from.x).power(2) + (@to.y - @from.y).power(2)
+  claim result >= 0 and result * result <= square < (result + 1) * (result + 1)
+
+  @squared_length().isqrt()
+}
 
 // Returns the lever arm about `pivot` of a push along the segment, toward `to`. It's positive if
 // the push turns counterclockwise.

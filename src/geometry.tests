@@ -1,3 +1,5 @@
+import math { pi }
+
 fn segment(x0: Millimeters, y0: Millimeters, x1: Millimeters, y1: Millimeters) -> Segment {
   Segment { from: Point.from_mm(x0, y0), to: Point.from_mm(x1, y1) }
 }
@@ -13,6 +15,19 @@ test "turning keeps the distance from the origin" (x: Millimeters, y: Millimeter
   origin = Point { x: 0, y: 0 }
   after = Segment { from: origin, to: turned(x, y, angle) }
   expect (after.length() - segment(0, 0, x, y).length()).abs() <= 1
+}
+
+test "every angle turns a point by that much, to the nearest micrometer" (
+  x: Millimeters,
+  y: Millimeters,
+) {
+  distance = F64(x).hypot(F64(y)) * 1000.0
+  for angle in -900..=1800 {
+    bearing = F64(y).atan2(F64(x)) + F64(angle) * pi / 1800.0
+    point = turned(x, y, angle)
+    expect F64(point.x).is_near(distance * bearing.cos(), 0.5001)
+    expect F64(point.y).is_near(distance * bearing.sin(), 0.5001)
+  }
 }
 
 test "a lever arm is the distance to the line, signed by the way that it turns" {

@@ -56,9 +56,8 @@ pub fn Job.stowed(self) -> Angle { @stowed_deg.units }
 
 // The checked angles are both ends of the swing, and every whole degree between them.
 pub spec fn is_checked(job: Job, angle: Int) -> Bool {
-  angle == job.lowered()
-    or angle == job.stowed()
-    or (job.lowered() < angle < job.stowed() and angle % 10 == 0)
+  (lowered, stowed) = (job.lowered_deg.units, job.stowed_deg.units)
+  angle == lowered or angle == stowed or (lowered < angle < stowed and angle % 10 == 0)
 }
 
 // Returns them in rising order.
@@ -90,5 +89,8 @@ pub fn RampArea.has(self, spot: RampSpot) -> Bool {
 }
 
 pub fn VanArea.rectangle(self) -> Rectangle {
+  claim result.low.x == @x.0 * 1000 and result.high.x == @x.1 * 1000
+  claim result.low.y == @y.0 * 1000 and result.high.y == @y.1 * 1000
+
   Rectangle { low: Point.from_mm(@x.0, @y.0), high: Point.from_mm(@x.1, @y.1) }
 }
