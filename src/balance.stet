@@ -32,6 +32,9 @@ pub fn reaches(job: Job, placement: Placement, angle: Angle) -> Bool {
 
 // The distance from the hinge to the handle.
 pub fn handle_arm(job: Job) -> Int {
+  spec square = (job.handle.along * 1000).power(2) + (job.handle.above * 1000).power(2)
+  claim result > 0 and result * result <= square < (result + 1) * (result + 1)
+
   handle = Point.from_mm(job.handle.along, job.handle.above)
   Segment { from: Point { x: 0, y: 0 }, to: handle }.length()
 }
@@ -83,6 +86,21 @@ pub fn HandForces.largest(self) -> Int { max(@raising.abs(), @lowering.abs()) }
 // A ramp moves by itself when the hand has to hold it back.
 pub fn HandForces.motion(self) -> Motion {
   if @lowering > 0 { :falls } else if @raising < 0 { :rises } else { :stays }
+}
+
+// The net moment is what holds the lowered ramp down, and friction adds nothing to it.
+pub proof fn net_moment_ignores_friction(
+  job: Job,
+  placement: Placement,
+  angle: Angle,
+  temperature: Celsius,
+) {
+  require reaches(job, placement, angle)
+
+  spec worn_job = Job { ..job, hinge_friction_nm: 0 }
+  spec worn = Placement { ..placement, strut: Strut { ..placement.strut, friction_n: 0 } }
+  claim net_moment(worn_job, worn, angle, temperature)
+    == net_moment(job, placement, angle, temperature)
 }
 
 pub spec fn is_between(value: Int, one: Int, other: Int) -> Bool {

@@ -11,6 +11,7 @@ pub type Design { pub readonly job: Job, pub readonly placement: Placement }
   claim has_holes_in_areas(@job, @placement)
   claim never_reaches_its_ends(@job, @placement)
   claim never_enters_clear_space(@job, @placement)
+  claim is_held_down_without_friction(@job, @placement)
   claim never_rises_when_lowered(@job, @placement)
 
 spec fn has_holes_in_areas(job: Job, placement: Placement) -> Bool {
@@ -53,6 +54,15 @@ spec fn never_rises_when_lowered(job: Job, placement: Placement) -> Bool {
   }
 }
 
+// That's still so once the hinge and the seals have worn until they have no friction.
+spec fn is_held_down_without_friction(job: Job, placement: Placement) -> Bool {
+  every temperature in job.coldest_c..=job.hottest_c {
+    if balance.net_moment(job, placement, job.lowered(), temperature) returns moment {
+      moment >= job.hold_down_n * 1000 * balance.handle_arm(job)
+    }
+  }
+}
+
 pub fn approve(job: Job, placement: Placement) -> Design {
   claim if succeeds { result.job == job and result.placement == placement }
 
@@ -65,6 +75,7 @@ pub fn first_broken_rule(job: Job, placement: Placement) -> Rule? {
     has_holes_in_areas(job, placement)
       and never_reaches_its_ends(job, placement)
       and never_enters_clear_space(job, placement)
+      and is_held_down_without_friction(job, placement)
       and never_rises_when_lowered(job, placement)
   }
 
@@ -104,6 +115,7 @@ fn is_out_of_clear_space(job: Job, placement: Placement) -> Bool {
 // too, for a ramp that's held down by its struts and not by its weight.
 fn stays_down(job: Job, placement: Placement) -> Bool {
   require balance.reaches(job, placement, job.lowered())
+  claim result == is_held_down_without_friction(job, placement)
   claim if result { never_rises_when_lowered(job, placement) }
 
   needed = hold_down_moment(job)

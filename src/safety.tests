@@ -62,6 +62,15 @@ test "a ramp that stays down on a mild day is rejected if it would rise on a hot
   expect first_broken_rule(Job { ..job, hold_down_n: 29 }, placement) == :stays_down
 }
 
+test "neither a stiff hinge nor stiff seals count as holding the lowered ramp down" {
+  // The struts' 240 N·m beats the weight's 196.133 N·m by far less than either friction.
+  strut = Strut { ..plain_placement().strut, extended_n: 500, compressed_n: 500 }
+  expect first_broken_rule(Job { ..plain_job(), hinge_friction_nm: 500 }, with_strut(strut))
+    == :stays_down
+  expect first_broken_rule(plain_job(), with_strut(Strut { ..strut, friction_n: 1000 }))
+    == :stays_down
+}
+
 test "a counterweighted ramp that its struts hold down is rejected if it would rise in the cold" {
   job = Job {
     ..plain_job(),
