@@ -63,7 +63,16 @@ spec fn is_held_down_without_friction(job: Job, placement: Placement) -> Bool {
   }
 }
 
+spec fn is_safe(job: Job, placement: Placement) -> Bool {
+  has_holes_in_areas(job, placement)
+    and never_reaches_its_ends(job, placement)
+    and never_enters_clear_space(job, placement)
+    and is_held_down_without_friction(job, placement)
+    and never_rises_when_lowered(job, placement)
+}
+
 pub fn approve(job: Job, placement: Placement) -> Design {
+  claim succeeds == is_safe(job, placement)
   claim if succeeds { result.job == job and result.placement == placement }
 
   if first_broken_rule(job, placement) is some(rule) { fail rule }
@@ -71,12 +80,19 @@ pub fn approve(job: Job, placement: Placement) -> Design {
 }
 
 pub fn first_broken_rule(job: Job, placement: Placement) -> Rule? {
-  claim if result is none {
-    has_holes_in_areas(job, placement)
-      and never_reaches_its_ends(job, placement)
-      and never_enters_clear_space(job, placement)
-      and is_held_down_without_friction(job, placement)
-      and never_rises_when_lowered(job, placement)
+  claim (result is none) == is_safe(job, placement)
+
+  // The reason that a strut has no design is worked out from this order.
+  claim if not has_holes_in_areas(job, placement) {
+    result == :inside_areas
+  } else if not never_reaches_its_ends(job, placement) {
+    result == :within_stroke
+  } else if not never_enters_clear_space(job, placement) {
+    result == :out_of_clear_space
+  } else if not is_held_down_without_friction(job, placement) {
+    result == :stays_down
+  } else {
+    result is none
   }
 
   if not is_inside_areas(job, placement) { return :inside_areas }
@@ -94,7 +110,7 @@ fn is_inside_areas(job: Job, placement: Placement) -> Bool {
 }
 
 fn is_within_stroke(job: Job, placement: Placement) -> Bool {
-  claim if result { never_reaches_its_ends(job, placement) }
+  claim result == never_reaches_its_ends(job, placement)
 
   margin = job.stroke_margin_mm * micrometers_per_mm
   shortest = placement.strut.compressed() + margin
@@ -103,7 +119,7 @@ fn is_within_stroke(job: Job, placement: Placement) -> Bool {
 }
 
 fn is_out_of_clear_space(job: Job, placement: Placement) -> Bool {
-  claim if result { never_enters_clear_space(job, placement) }
+  claim result == never_enters_clear_space(job, placement)
 
   job.checked_angles().all(angle => {
     axis = placement.axis(job, angle)
