@@ -64,6 +64,9 @@ pub fn hand_forces(
 ) -> HandForces {
   require reaches(job, placement, angle)
 
+  // Friction never helps the hand, so a ramp can't both fall and rise by itself.
+  claim result.lowering <= result.raising
+
   arm = placement.axis(job, angle).lever_arm(job.pivot())
   seals = job.strut_count * placement.strut.friction_n * 1000 * arm.abs()
   at_handle(job, net_moment(job, placement, angle, temperature), seals + hinge_friction(job))

@@ -63,6 +63,7 @@ pub spec fn is_checked(job: Job, angle: Int) -> Bool {
 // Returns them in rising order.
 pub fn Job.checked_angles(self) -> List<Angle> {
   claim every angle: Angle { result.has(angle) == is_checked(self, angle) }
+  claim every i in 0..result.size, j in 0..i { result[j] < result[i] }
 
   var angles = List<Angle>()
   for angle in @lowered()..@stowed() + 1 {

@@ -5,7 +5,7 @@ import ./balance { Motion }
 import ./chart { Sample }
 import ./figures { celsius, degrees, hand_force }
 import ./geometry { Angle }
-import ./job { Celsius }
+import ./job { Celsius, is_checked }
 import ./safety { Design }
 import ./swing { Stretch }
 
@@ -30,6 +30,13 @@ fn section(title: Str, body: Str) -> Text {
 }
 
 fn hardest_angle(design: Design) -> Angle {
+  claim is_checked(design.job, result)
+  claim every angle: Angle {
+    if is_checked(design.job, angle) and swing.worst_force_at(design, angle) returns force {
+      force <= swing.worst_force_at(design, result)
+    }
+  }
+
   design.job.checked_angles().max_by(angle => swing.worst_force_at(design, angle))
     else panic("both ends of the swing are checked")
 }

@@ -21,6 +21,11 @@ pub fn worst_force_at(design: Design, angle: Angle) -> Int {
     balance.extremes_bound_the_moment(design.job, design.placement, angle, temperature)
   }
 
+  claim any temperature in [design.job.coldest_c, design.job.hottest_c] {
+    result == forces(design, angle, temperature).raising.abs()
+      or result == forces(design, angle, temperature).lowering.abs()
+  }
+
   cold = forces(design, angle, design.job.coldest_c)
   hot = forces(design, angle, design.job.hottest_c)
   max(cold.largest(), hot.largest())
@@ -34,14 +39,62 @@ pub fn worst_force(design: Design) -> Int {
     }
   }
 
+  claim any angle: Angle {
+    is_checked(design.job, angle) and worst_force_at(design, angle) == result
+  }
+
   design.job.checked_angles().map(angle => worst_force_at(design, angle)).max()
     else panic("both ends of the swing are checked")
 }
 
+// Says that both ends are checked angles, and that the ramp moves that way at all those between.
+spec fn is_true_of(stretch: Stretch, design: Design, temperature: Celsius) -> Bool {
+  is_checked(design.job, stretch.from)
+    and is_checked(design.job, stretch.to)
+    and stretch.from <= stretch.to
+    and every angle: Angle {
+      if is_checked(design.job, angle)
+          and stretch.from <= angle <= stretch.to
+          and forces(design, angle, temperature) returns needed {
+        (stretch.motion == :falls) == (needed.lowering > 0)
+          and (stretch.motion == :rises) == (needed.raising < 0)
+      }
+    }
+}
+
+spec fn are_distinct_and_in_order(found: [Stretch]) -> Bool {
+  every i in 1..found.size {
+    found[i - 1].to < found[i].from and found[i - 1].motion != found[i].motion
+  }
+}
+
 // Returns the stretches in order, from lowered to stowed.
 pub fn stretches(design: Design, temperature: Celsius) -> List<Stretch> {
+  claim every angle: Angle {
+    if is_checked(design.job, angle) {
+      any stretch in result { stretch.from <= angle <= stretch.to }
+    }
+  }
+
+  claim every stretch in result { is_true_of(stretch, design, temperature) }
+  claim are_distinct_and_in_order(result)
+
+  angles = design.job.checked_angles()
   var found = List<Stretch>()
-  for angle in design.job.checked_angles() {
+  for at, angle in angles {
+    invariant if at == 0 {
+      found.size == 0
+    } else {
+      found.size > 0 and found[found.size - 1].to == angles[at - 1]
+    }
+
+    invariant every done in angles[..at] {
+      any stretch in found { stretch.from <= done <= stretch.to }
+    }
+
+    invariant every stretch in found { is_true_of(stretch, design, temperature) }
+    invariant are_distinct_and_in_order(found)
+
     motion = forces(design, angle, temperature).motion()
     if edit found.last() is some(last) and last.motion == motion {
       last.to = angle
