@@ -14,6 +14,12 @@ pub spec fn Block.has(self, van: VanSpot, ramp: RampSpot) -> Bool {
 
 // Returns blocks that together hold every pair of holes that the job allows.
 pub fn all_of(job: Job) -> List<Block> {
+  claim every van: VanSpot, ramp: RampSpot {
+    if job.van_areas.any(area => area.has(van)) and job.ramp_areas.any(area => area.has(ramp)) {
+      any block in result { block.has(van, ramp) }
+    }
+  }
+
   job.van_areas.flat_map(van => {
     job.ramp_areas.map(ramp => Block { x: van.x, y: van.y, along: ramp.along, above: ramp.above })
   })
