@@ -1,6 +1,8 @@
 import ./catalog { Strut }
 import ./job { RampSpot, Span, VanArea, VanSpot }
 import ./samples { plain_job, plain_placement }
+import ./scenes
+import /test/support/model { Holes, Model }
 
 fn with_strut(strut: Strut) -> Placement { Placement { ..plain_placement(), strut } }
 
@@ -83,4 +85,20 @@ test "a counterweighted ramp that its struts hold down is rejected if it would r
   placement = Placement { ..plain_placement(), van_hole: VanSpot { x: 0, y: 300 } }
   expect first_broken_rule(Job { ..job, coldest_c: 20 }, placement) is none
   expect first_broken_rule(job, placement) == :stays_down
+}
+
+// Returns how many of the rules a placement gets past.
+fn rules_kept(first_broken: Rule?) -> Int { first_broken.map(rule => Int(rule)) else Rule.all.size }
+
+test "the check agrees with a separate calculation, on which rule is broken if any" (seed: u32) {
+  set_time_limit(120s)
+  scene = scenes.small(seed)
+  (job, strut) = (scene.job, scene.struts[0])
+  ramp = Model(job, strut)
+  for placement in scenes.placements(strut, job.van_areas[0], job.ramp_areas[0]) {
+    holes = Holes { van: placement.van_hole, ramp: placement.ramp_hole }
+    expect rules_kept(ramp.first_broken_rule(holes, :refuse))
+      <= rules_kept(first_broken_rule(job, placement))
+      <= rules_kept(ramp.first_broken_rule(holes, :allow))
+  }
 }
