@@ -24,7 +24,7 @@ test "the obstacle is the last rule that any pair of holes gets as far as" (seed
   set_time_limit(120s)
   scene = scenes.small(seed)
   (job, strut) = (scene.job, scene.struts[0])
-  placements = job.van_areas.flat_map(van => scenes.placements(strut, van, job.ramp_areas[0]))
+  placements = scenes.all_placements(job, strut)
   broken = placements.filter_map(placement => safety.first_broken_rule(job, placement))
   if broken.size < placements.size { return }
 

@@ -102,3 +102,18 @@ test "the check agrees with a separate calculation, on which rule is broken if a
       <= rules_kept(ramp.first_broken_rule(holes, :allow))
   }
 }
+
+test "in the random scenes, each rule often divides safe holes from unsafe ones" {
+  set_time_limit(120s)
+  var dividing = List<Rule>()
+  for seed in 0..100 {
+    scene = scenes.small(u32(seed))
+    placements = scenes.all_placements(scene.job, scene.struts[0])
+    broken = placements.filter_map(placement => first_broken_rule(scene.job, placement))
+    if broken.size < placements.size { dividing += Rule.all.filter(rule => broken.has(rule)) }
+  }
+
+  for rule in [Rule.within_stroke, :out_of_clear_space, :stays_down] {
+    expect dividing.count(other => other == rule) >= 10
+  }
+}

@@ -1,9 +1,9 @@
 // Random jobs that are small enough to solve by trying every pair of holes. The struts and the
-// clear space are made to only just fit, so that the edge of each rule often runs through the
+// clear spaces are made to only just fit, so that the edge of each rule often runs through the
 // areas.
 import random { Rng }
 import ./balance { Placement }
-import ./catalog { Length, Strut }
+import ./catalog { Diameter, Length, Strut }
 import ./job { Degrees, Job, Kilograms, NewtonMeters, RampArea, RampSpot, Span, VanArea, VanSpot }
 import ./samples { plain_job, plain_placement }
 import ./safety
@@ -24,33 +24,42 @@ pub fn small(seed: u32) -> Scene {
   }
 
   ramp_hole = RampSpot { along: between(edit rng, 0, 600), above: between(edit rng, -60, 60) }
-  lowered = between(edit rng, -300, 300)
+  lowered = if rng.below(4) == 0 {
+    between(edit rng, -900, 500)
+  } else {
+    between(edit rng, -300, 300)
+  }
+
   coldest = between(edit rng, -20, 20)
   var job = Job {
     ..plain_job(),
     mass_kg: Kilograms.units(between(edit rng, 5000, 80_000)),
     hinge,
     center_of_mass: RampSpot { along: between(edit rng, -50, 900), above: rng.below(100) },
+    handle: RampSpot { along: between(edit rng, 600, 1600), above: between(edit rng, -300, 300) },
     lowered_deg: Degrees.units(lowered),
     stowed_deg: Degrees.units(lowered + between(edit rng, 1, 1300)),
     coldest_c: coldest,
     hottest_c: coldest + rng.below(70),
     strut_count: between(edit rng, 1, 3),
     van_areas: [van_area(edit rng, van_hole), van_area(edit rng, van_hole)],
-    ramp_areas: [
-      RampArea {
-        name: "rail",
-        along: around(edit rng, ramp_hole.along),
-        above: around(edit rng, ramp_hole.above),
-      },
-    ],
+    ramp_areas: [ramp_area(edit rng, ramp_hole)],
     hinge_friction_nm: NewtonMeters.units(rng.below(3000)),
     stroke_margin_mm: between(edit rng, 1, 10),
     hold_down_n: rng.below(20),
   }
 
-  middle = Placement { ..plain_placement(), van_hole, ramp_hole }
-  if rng.below(2) == 0 { job.clear_space.push(space_near(edit rng, job, middle)) }
+  if rng.below(2) == 0 {
+    beside = RampSpot { ..ramp_hole, above: ramp_hole.above + between(edit rng, -6, 6) }
+    job.ramp_areas.push(ramp_area(edit rng, beside))
+  }
+
+  var middle = Placement { ..plain_placement(), van_hole, ramp_hole }
+  if rng.below(2) == 0 {
+    middle.strut.diameter_mm = Diameter.units(between(edit rng, 1, 400))
+  }
+
+  for _ in 0..rng.below(4) { job.clear_space.push(space_near(edit rng, job, middle)) }
   struts: List<Strut> = [strut_for(edit rng, job, middle), strut_for(edit rng, job, middle)]
   Scene { job, struts }
 }
@@ -60,11 +69,36 @@ fn van_area(edit rng: Rng, near: VanSpot) -> VanArea {
   VanArea { name: "bracket", x: around(edit rng, x), y: around(edit rng, near.y) }
 }
 
-// Returns a space whose corner is about a strut's radius from the ramp hole, at some angle.
+fn ramp_area(edit rng: Rng, near: RampSpot) -> RampArea {
+  RampArea {
+    name: "rail",
+    along: around(edit rng, near.along),
+    above: around(edit rng, near.above),
+  }
+}
+
+const directions = [(1, 0), (1, 1), (0, 1), (-1, 1), (-1, 0), (-1, -1), (0, -1), (1, -1)]
+
+// Puts a space on any part of the strut, and slides it any way until the swing about grazes it.
 fn space_near(edit rng: Rng, job: Job, middle: Placement) -> VanArea {
-  tip = job.locate(middle.ramp_hole, between(edit rng, job.lowered(), job.stowed()))
-  (x, y) = (tip.x / 1000 + between(edit rng, 7, 13), tip.y / 1000 + between(edit rng, 7, 13))
-  VanArea { name: "bay", x: (x, x + 300), y: (y, y + 300) }
+  axes = job.checked_angles().map(angle => middle.axis(job, angle))
+  start = axes[rng.below(axes.size)]
+  quarters = rng.below(5)
+  x = (start.from.x * (4 - quarters) + start.to.x * quarters) / 4000
+  y = (start.from.y * (4 - quarters) + start.to.y * quarters) / 4000
+  size = rng.choice([0, 20, 150]) else panic("there are three")
+  direction = directions[rng.below(directions.size)]
+  var space = VanArea { name: "bay", x: (x - size, x + size), y: (y - size, y + size) }
+  while not axes.all(axis => axis.clears(middle.strut.radius(), space.rectangle())) {
+    space = shifted(space, direction, 1)
+  }
+
+  shifted(space, direction, between(edit rng, -3, 3))
+}
+
+fn shifted(space: VanArea, direction: (Int, Int), steps: Int) -> VanArea {
+  (x, y) = (direction.0 * steps, direction.1 * steps)
+  VanArea { ..space, x: (space.x.0 + x, space.x.1 + x), y: (space.y.0 + y, space.y.1 + y) }
 }
 
 fn strut_for(edit rng: Rng, job: Job, middle: Placement) -> Strut {
@@ -89,7 +123,7 @@ fn strut_for(edit rng: Rng, job: Job, middle: Placement) -> Strut {
     compressed_mm: Length.units(compressed),
     extended_n: push - rng.below(push) / 3,
     compressed_n: push,
-    diameter_mm: 20,
+    diameter_mm: middle.strut.diameter_mm,
     friction_n: rng.below(60),
   }
 }
@@ -116,4 +150,8 @@ pub fn safe_forces(job: Job, strut: Strut, van: VanArea, ramp: RampArea) -> List
     design = safety.approve(job, placement) catch _ { return none }
     swing.worst_force(design)
   })
+}
+
+pub fn all_placements(job: Job, strut: Strut) -> List<Placement> {
+  job.van_areas.flat_map(van => job.ramp_areas.flat_map(ramp => placements(strut, van, ramp)))
 }
