@@ -2,6 +2,8 @@
 import tasks
 import server/scenarios { CommandResult, run_command }
 import ./samples { catalog_csv, example_job, example_struts, job_json }
+import ./scenes
+import /test/support/printout { Printout }
 
 fn with_files(job_text: Str, catalog_text: Str, scene: fn()) {
   files: List<(Str, [u8])> = [("job.json", job_text.bytes), ("struts.csv", catalog_text.bytes)]
@@ -14,6 +16,19 @@ test "the example's design is printed" with scenarios {
     expect run_command("job.json struts.csv") == CommandResult { stdout: report.text(design, 5) }
     expect run_command("--step 1 job.json struts.csv").stdout == report.text(design, 1)
     expect run_command("--step 0 job.json struts.csv").exit_code == 2
+  })
+}
+
+test "every printed figure is that of the printed holes and strut" (seed: u32, step: report.Step)
+    with scenarios {
+  scene = scenes.small(seed)
+  with_files(scene.job_json(), scene.catalog_csv(), () => {
+    output = run_command("--step {step} job.json struts.csv")
+    has_design = search.best_design(scene.job, scene.struts) is not none
+    expect output.exit_code == if has_design { 0 } else { 1 }
+    if has_design {
+      expect Printout.read(output.stdout, scene.job, scene.struts).check(step) succeeds
+    }
   })
 }
 

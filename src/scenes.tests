@@ -8,8 +8,7 @@ import ./job { Degrees, Job, Kilograms, NewtonMeters, RampArea, RampSpot, Span, 
 import ./samples { plain_job, plain_placement }
 import ./safety
 import ./swing
-
-pub data Scene { job: Job, struts: List<Strut> }
+import /test/support/scene { Scene }
 
 fn between(edit rng: Rng, low: Int, high: Int) -> Int { low + rng.below(high - low + 1) }
 fn around(edit rng: Rng, middle: Int) -> Span { (middle - rng.below(3), middle + rng.below(3)) }
@@ -61,7 +60,7 @@ pub fn small(seed: u32) -> Scene {
 
   for _ in 0..rng.below(4) { job.clear_space.push(space_near(edit rng, job, middle)) }
   struts: List<Strut> = [strut_for(edit rng, job, middle), strut_for(edit rng, job, middle)]
-  Scene { job, struts }
+  Scene(job, struts)
 }
 
 fn van_area(edit rng: Rng, near: VanSpot) -> VanArea {

@@ -1,6 +1,7 @@
 import ./job { RampSpot, VanSpot }
 import ./samples { example_job, example_struts, plain_job, plain_placement }
-import ./scenes { Scene }
+import ./scenes
+import /test/support/scene { Scene }
 
 fn lightest_by_brute_force(scene: Scene) -> Int? {
   var forces = List<Int>()

@@ -1,0 +1,197 @@
+// Reads a report as the workshop would, and works out its figures again from the printed holes.
+import /src/catalog { Strut }
+import /src/job { Job, RampSpot, VanSpot }
+import ./model { Estimate, Forces, Holes, Model, Pose, is_in }
+
+// What was expected of the output, and wasn't so.
+pub data Mismatch { expected: Text }
+
+pub type Printout {
+  job: Job,
+  pub readonly ramp: Model,
+  pub readonly holes: Holes,
+  sections: List<List<Text>>,
+}
+
+type Section = summary | drilling | margins | self_motion | cold_chart | hot_chart | force_table
+type Tenths = Decimal(1)
+
+pub fn confirm(is_so: Bool, expected: Str) {
+  if not is_so { fail Mismatch { expected } }
+}
+
+// Returns the numbers that stand in `line` where `pattern` has a #, in tenths.
+fn numbers(line: Str, pattern: Str) -> List<Int> {
+  (words, wanted) = (line.words().list(), pattern.words().list())
+  expected = "'{line}' to read '{pattern}'"
+  confirm(words.size == wanted.size, expected)
+  var found = List<Int>()
+  for i, word in words {
+    if wanted[i].strip_prefix("#") is some(unit) {
+      digits = word.strip_suffix(unit) else fail Mismatch { expected }
+      number = Tenths.read(digits) else fail Mismatch { expected }
+      found.push(number.units)
+    } else {
+      confirm(word == wanted[i], expected)
+    }
+  }
+
+  found
+}
+
+// Each strut and area needs a name of its own, which is one word.
+pub fn Printout.read(text: Str, job: Job, struts: [Strut]) -> Printout {
+  sections = text.split_text("\n\n").map(section => section.lines().map(line => "{line}"))
+  confirm(sections.size == Section.all.size, "every section")
+  heading = sections[Int(Section.summary)][0]
+  strut = struts.first_where(one => heading == "Fit {job.strut_count} × {one.name}.")
+    else fail Mismatch { expected: "the job's number of a strut from the catalog" }
+  holes = read_holes(job, sections[Int(Section.drilling)])
+  Printout { job, ramp: Model(job, strut), holes, sections }
+}
+
+fn read_holes(job: Job, lines: [Text]) -> Holes {
+  van = job.van_areas.first_where(area => lines[1].words().has(area.name))
+    else fail Mismatch { expected: "the name of a van area" }
+  ramp = job.ramp_areas.first_where(area => lines[2].words().has(area.name))
+    else fail Mismatch { expected: "the name of a ramp area" }
+  tenths = numbers(lines[1], "Van {van.name} x # mm y # mm")
+    + numbers(lines[2], "Ramp {ramp.name} along # mm above # mm")
+  for i, span in [van.x, van.y, ramp.along, ramp.above] {
+    confirm(tenths[i] % 10 == 0 and is_in(tenths[i] / 10, span), "whole millimeters in the area")
+  }
+
+  Holes {
+    van: VanSpot { x: tenths[0] / 10, y: tenths[1] / 10 },
+    ramp: RampSpot { along: tenths[2] / 10, above: tenths[3] / 10 },
+  }
+}
+
+fn Printout.lines(self, section: Section) -> [Text] { @sections[Int(section)] }
+
+// Fails unless the design is safe, and every figure is its own.
+pub fn Printout.check(self, step: Int) {
+  confirm(@ramp.first_broken_rule(@holes, :allow) is none, "a safe design")
+  hardest = @check_summary()
+  @check_margins()
+  @check_self_motion()
+  @check_table(step, hardest)
+}
+
+fn is_rounded_down(tenths: Int, exact: Estimate) -> Bool {
+  (exact.low * 10.0).floor() <= F64(tenths) <= (exact.high * 10.0).floor()
+}
+
+fn is_rounded_outward(tenths: Int, exact: Estimate) -> Bool {
+  outward(exact.low * 10.0) <= F64(tenths) <= outward(exact.high * 10.0)
+}
+
+fn outward(value: F64) -> F64 {
+  if value < 0.0 { value.floor() } else { value.ceil() }
+}
+
+pub fn Printout.worst_force(self) -> Estimate {
+  @ramp.peak(pose => @ramp.worst_force_at(@holes, pose))
+}
+
+// Returns the angle that's said to be the hardest.
+fn Printout.check_summary(self) -> Int {
+  lines = @lines(:summary)
+  printed = numbers(lines[1], "The worst hand force is # N, at #°. Without struts it's # N.")
+  worst = @worst_force()
+  unaided = @ramp.peak(pose => @ramp.unaided_forces(pose).largest())
+  hardest = @ramp.poses.first_where(pose => pose.angle == printed[1])
+    else fail Mismatch { expected: "the hardest angle to be a checked one" }
+  confirm(is_rounded_outward(printed[0], worst), "a worst force of {worst}")
+  confirm(@ramp.worst_force_at(@holes, hardest).high >= worst.low, "another hardest angle")
+  confirm(is_rounded_outward(printed[2], unaided), "{unaided} without struts")
+  if lines.has("Warning: the ramp is no lighter with these struts.") {
+    confirm(worst.high >= unaided.low, "no warning")
+  } else {
+    confirm(worst.low < unaided.high, "a warning")
+  }
+
+  hardest.angle
+}
+
+fn Printout.check_margins(self) {
+  lines = @lines(:margins)
+  (cold, hot) = (@job.coldest_c, @job.hottest_c)
+  stroke = "Each strut stops # mm from bottoming out, and # mm from full extension."
+  hold = "Without friction, the lowered ramp is held down by # N at {cold} °C and # N at {hot} °C."
+  (to_bottom, to_full) = @ramp.spare_stroke(@holes)
+  holding = [cold, hot].map(celsius => @ramp.forces(@holes, @ramp.poses[0], celsius).holding)
+  margins = [to_bottom, to_full, holding[0], holding[1]]
+  for i, printed in numbers(lines[1], stroke) + numbers(lines[2], hold) {
+    confirm(is_rounded_down(printed, margins[i]), "a margin of {margins[i]}")
+  }
+}
+
+fn Printout.check_self_motion(self) {
+  lines = @lines(:self_motion)[1..]
+  hot = lines.find_last_where(line => line.starts_with("  At "))
+    else fail Mismatch { expected: "what the ramp does on each day" }
+  @check_stretches(lines[..hot], @job.coldest_c)
+  @check_stretches(lines[hot..], @job.hottest_c)
+}
+
+// Together, the lines have to cover each checked angle once, in order.
+fn Printout.check_stretches(self, lines: [Text], celsius: Int) {
+  var covered = List<Int>()
+  for i, line in lines {
+    motion = Motion.all.first_where(one => line.contains(one.words))
+      else fail Mismatch { expected: "a motion in '{line}'" }
+    day = if i == 0 { "At {celsius} °C" } else { "" }
+    range = if line.contains("from") { "from #° to #°" } else { "at #°" }
+    ends = numbers(line, "{day} {motion.words} {range}")
+    confirm(ends.all(end => @ramp.poses.any(pose => pose.angle == end)), "checked angles")
+    for pose in @ramp.poses {
+      if not ends[0] <= pose.angle <= ends[ends.size - 1] { continue }
+      confirm(motion.fits(@ramp.forces(@holes, pose, celsius)), "another motion than '{line}'")
+      covered.push(pose.angle)
+    }
+  }
+
+  confirm(covered == @ramp.poses.map(pose => pose.angle), "one motion for each checked angle")
+}
+
+table Motion | words: Str {
+  falls      | "it falls by itself"
+  stays      | "it stays put"
+  rises      | "it rises by itself"
+}
+
+fn Motion.fits(self, forces: Forces) -> Bool {
+  match self {
+    :falls => forces.lowering.high > 0.0
+    :stays => forces.lowering.low <= 0.0 <= forces.raising.high
+    :rises => forces.raising.low < 0.0
+  }
+}
+
+fn Printout.check_table(self, step: Int, hardest: Int) {
+  lines = @lines(:force_table)
+  _ = numbers(lines[1], "Strut Raising Lowering Raising Lowering Raising with")
+  days = numbers(lines[2], "Angle length, mm at # °C at # °C at # °C at # °C no struts")
+  (cold, hot) = (@job.coldest_c * 10, @job.hottest_c * 10)
+  confirm(days == [cold, cold, hot, hot], "the coldest day's columns, and then the hottest's")
+
+  always = [@job.lowered_deg.units, @job.stowed_deg.units, hardest]
+  poses = @ramp.poses.filter(pose => pose.angle % (step * 10) == 0 or always.has(pose.angle))
+  confirm(lines.size == 3 + poses.size, "{poses.size} rows of forces")
+  for i, pose in poses { @check_row(lines[3 + i], pose) }
+}
+
+fn Printout.check_row(self, line: Str, pose: Pose) {
+  row = numbers(line, "#° # # # # # #")
+  length = @ramp.length(@holes, pose)
+  confirm(row[0] == pose.angle, "another angle in '{line}'")
+  confirm(is_rounded_down(row[1], length), "a length of {length} in '{line}'")
+
+  cold = @ramp.forces(@holes, pose, @job.coldest_c)
+  hot = @ramp.forces(@holes, pose, @job.hottest_c)
+  unaided = @ramp.unaided_forces(pose)
+  for i, force in [cold.raising, cold.lowering, hot.raising, hot.lowering, unaided.raising] {
+    confirm(is_rounded_outward(row[2 + i], force), "a force of {force} in '{line}'")
+  }
+}
