@@ -1,0 +1,57 @@
+// Runs the built program, $PROGRAM, on drawn jobs of a real size, and judges all that it prints by
+// the model. The options are for longer runs.
+import cli
+import exec
+import io
+import system
+import ./support/printout { Mismatch, Printout, confirm }
+import ./support/rivals
+import ./support/scene { Scene }
+import ./support/vans
+
+data Options {
+  jobs: Int = 150,    // how many jobs to draw
+  spacing: Int = 15,  // the millimeters between the holes that are tried as rivals
+}
+
+Options is cli.Cli
+
+// Returns true if the scene has a design.
+fn check(program: system.Setting, scene: Scene, step: Int, spacing: Int) -> Bool {
+  io.save("job.json", scene.job_json(), durable: false)
+  io.save("struts.csv", scene.catalog_csv(), durable: false)
+  run = exec.run("{program} --step {step} job.json struts.csv", timeout: 60s)
+  output = run.unchecked_output.utf8_lossy()
+  match run.status {
+    :exited(0) => {
+      printed = Printout.read(output, scene.job, scene.struts)
+      printed.check(step)
+      rivals.check_design(scene, printed, spacing)
+      true
+    }
+    :exited(1) => {
+      rivals.check_refusal(scene, output, spacing)
+      false
+    }
+    else => fail Mismatch { expected: "an exit code of 0 or 1: {run.error.utf8_lossy()}" }
+  }
+}
+
+fn main() -> u8 {
+  options = cli.read<Options>("real_size") catch e { return cli.report(e) }
+  program = Env.get("PROGRAM") else return io.report(2, "PROGRAM isn't set")
+  var solved = 0
+  for seed in 0..options.jobs {
+    scene = vans.draw(seed)
+    has_design = check(program, scene, 1 + seed % 7, options.spacing) catch e {
+      io.print_error("seed {seed}: {e}\n{scene.job_json()}\n{scene.catalog_csv()}")
+      return 1
+    }
+
+    if has_design { solved += 1 }
+  }
+
+  Console.print("{solved} of {options.jobs} jobs have a design")
+  confirm(options.jobs / 2 <= solved < options.jobs, "most jobs to have a design, but not all")
+  0
+}
