@@ -14,6 +14,9 @@ import ./safety
 const length_slack = 0.005
 const force_slack = 0.005
 
+// A hole that's this near a clear space is rounded onto its edge, and so touches it.
+const touching = 0.0001
+
 data Vector { x: F64, y: F64 }
 data Interval { low: F64, high: F64 }
 
@@ -24,8 +27,15 @@ data Pose { cos: F64, sin: F64, weight_moment: F64, most_lift: F64 }
 // A clear space, grown by the strut's radius.
 data Space { center: Vector, half_size: Vector }
 
-// A block's two rectangles, each as a circle around it.
-data Holes { van: Vector, van_radius: F64, ramp: Vector, ramp_radius: F64 }
+// A block's two rectangles, each with a circle around it.
+data Holes {
+  van: Vector,
+  van_half_size: Vector,
+  van_radius: F64,
+  ramp: Vector,
+  ramp_half_size: Vector,
+  ramp_radius: F64,
+}
 
 // All that the bounds need to know about one strut on one ramp.
 pub type Bounds {
@@ -119,12 +129,15 @@ fn Vector.turned(self, pose: Pose) -> Vector {
 }
 
 fn Bounds.holes(self, block: Block) -> Holes {
+  van_half_size = Vector { x: half_width(block.x), y: half_width(block.y) }
+  ramp_half_size = Vector { x: half_width(block.along), y: half_width(block.above) }
   Holes {
     van: Vector { x: middle(block.x), y: middle(block.y) }.minus(@hinge),
-    van_radius: Vector { x: half_width(block.x), y: half_width(block.y) }.size(),
+    van_half_size,
+    van_radius: van_half_size.size(),
     ramp: Vector { x: middle(block.along), y: middle(block.above) },
-    ramp_radius: Vector { x: half_width(block.along), y: half_width(block.above) }.size()
-      + length_slack,
+    ramp_half_size,
+    ramp_radius: ramp_half_size.size() + length_slack,
   }
 }
 
@@ -170,7 +183,7 @@ fn Bounds.least_force_at(self, holes: Holes, pose: Pose) -> F64 {
   play = holes.van_radius + holes.ramp_radius
   if length + play < @lengths.low or length - play > @lengths.high { return F64.infinity() }
 
-  if @spaces.any(space => space.is_entered(holes, ramp)) { return F64.infinity() }
+  if @spaces.any(space => space.is_entered(holes, ramp, pose)) { return F64.infinity() }
 
   weakest = @push_at_zero - @push_per_mm * min(length + play, @lengths.high) - @push_slack
   strongest = @push_at_zero - @push_per_mm * max(length - play, @lengths.low) + @push_slack
@@ -199,10 +212,18 @@ fn Bounds.hand_moment(self, pose: Pose, lift: F64, friction_share: F64) -> F64 {
 }
 
 // Returns true if the strut is too deep in the space for any of the holes to get it out.
-fn Space.is_entered(self, holes: Holes, ramp: Vector) -> Bool {
+fn Space.is_entered(self, holes: Holes, ramp: Vector, pose: Pose) -> Bool {
+  (cos, sin, half) = (pose.cos.abs(), pose.sin.abs(), holes.ramp_half_size)
   @depth(holes.van, ramp) > max(holes.van_radius, holes.ramp_radius)
-    or @depth(holes.van, holes.van) > holes.van_radius
-    or @depth(ramp, ramp) > holes.ramp_radius
+    or @covers(holes.van, holes.van_half_size)
+    or @covers(ramp, Vector { x: half.x * cos + half.y * sin, y: half.x * sin + half.y * cos })
+}
+
+// Returns true if all of a rectangle is in the space, or on its edge.
+fn Space.covers(self, center: Vector, half_size: Vector) -> Bool {
+  offset = center.minus(@center)
+  offset.x.abs() + half_size.x <= @half_size.x + touching
+    and offset.y.abs() + half_size.y <= @half_size.y + touching
 }
 
 // Returns how far a segment would have to shift to leave the space. It's negative if it's outside.

@@ -1,4 +1,5 @@
 import ./geometry { Point, Segment }
+import ./job { VanArea }
 import ./samples { plain_job, plain_placement }
 import ./scenes
 import ./swing
@@ -76,4 +77,19 @@ test "the range of lever arms holds the exact arm of each corner of a block" (
       }
     }
   }
+}
+
+// Otherwise the search tries that hole with every hole at the other end, which can take minutes.
+test "a block is ruled out if its best holes just touch the clear space" {
+  strut = Strut { ..plain_placement().strut, compressed_mm: 100 }  // It's 20 mm thick.
+  bay = VanArea { name: "bay", x: (-1400, -60), y: (0, 1400) }
+  bounds = Bounds(Job { ..plain_job(), clear_space: [bay] }, strut)
+
+  pillar = Block { x: (-200, -50), y: (20, 100), along: (300, 400), above: (0, 5) }
+  expect bounds.least_force(pillar, F64.infinity()) is none
+  expect bounds.least_force(Block { ..pillar, x: (-200, -49) }, F64.infinity()) is not none
+
+  rail = Block { x: (0, 10), y: (-200, -100), along: (300, 400), above: (50, 90) }
+  expect bounds.least_force(rail, F64.infinity()) is none
+  expect bounds.least_force(Block { ..rail, above: (49, 90) }, F64.infinity()) is not none
 }
