@@ -2,6 +2,7 @@
 import /src/catalog { Strut }
 import /src/job { Job, RampSpot, VanSpot }
 import ./model { Estimate, Forces, Holes, Model, Pose, is_in }
+import ./plot
 
 // What was expected of the output, and wasn't so.
 pub data Mismatch { expected: Text }
@@ -75,6 +76,8 @@ pub fn Printout.check(self, step: Int) {
   hardest = @check_summary()
   @check_margins()
   @check_self_motion()
+  @check_chart(:cold_chart, @job.coldest_c)
+  @check_chart(:hot_chart, @job.hottest_c)
   @check_table(step, hardest)
 }
 
@@ -167,6 +170,19 @@ fn Motion.fits(self, forces: Forces) -> Bool {
     :stays => forces.lowering.low <= 0.0 <= forces.raising.high
     :rises => forces.raising.low < 0.0
   }
+}
+
+fn Printout.check_chart(self, section: Section, celsius: Int) {
+  lines = @lines(section)
+  confirm(
+    lines[0] == "Hand force at {celsius} °C (^ raising, v lowering, x both)",
+    "a chart's title",
+  )
+  samples = @ramp.poses.map(pose => {
+    plot.Sample { angle: pose.angle, forces: @ramp.forces(@holes, pose, celsius) }
+  })
+
+  plot.check(lines[1..], samples)
 }
 
 fn Printout.check_table(self, step: Int, hardest: Int) {
