@@ -1,5 +1,8 @@
-import ./job { Job, RampSpot }
+import ./balance { Placement }
+import ./catalog { Strut }
+import ./job { Job, RampArea, RampSpot, VanArea, VanSpot }
 import ./samples { plain_job, plain_placement }
+import /test/support/printout { Printout }
 
 fn plain_design() -> Design {
   safety.approve(plain_job(), plain_placement()) catch _ { panic("the plain placement is safe") }
@@ -75,4 +78,39 @@ test "each day has its own curves, on one scale" {
   expect lines[0] == "Hand force at 0 °C ({chart.legend})"
   expect lines[1].starts_with("  80 N |") and lines[1].contains("^")
   expect lines[hot + 1] == "  80 N |"
+}
+
+// The struts push the lowered ramp down, so it's safe however hard they push.
+test "the figures are right at the ends of the ranges that a job and a strut may have" {
+  corner = each(-10_000, 10_000)
+  everywhere = (-10_000, 10_000)
+  job = Job {
+    ..plain_job(),
+    mass_kg: each(0.001, 1000),
+    hinge: VanSpot { x: corner, y: -10_000 },
+    center_of_mass: RampSpot { along: 10_000, above: -10_000 },
+    handle: each(RampSpot { along: 0, above: 1 }, RampSpot { along: 10_000, above: 10_000 }),
+    coldest_c: -100,
+    hottest_c: 200,
+    strut_count: 8,
+    van_areas: [VanArea { name: "van", x: everywhere, y: everywhere }],
+    ramp_areas: [RampArea { name: "ramp", along: everywhere, above: everywhere }],
+    hinge_friction_nm: each(0, 1000),
+    hold_down_n: 0,
+  }
+
+  strut = Strut {
+    name: "huge",
+    extended_mm: 10_000,
+    compressed_mm: 1,
+    extended_n: each(1, 100_000),
+    compressed_n: 100_000,
+    diameter_mm: 1000,
+    friction_n: each(0, 100_000),
+  }
+
+  van_hole = VanSpot { x: corner, y: -3000 }
+  placement = Placement { strut, van_hole, ramp_hole: RampSpot { along: 7100, above: 0 } }
+  printed = text(safety.approve(job, placement), 1)
+  expect Printout.read(printed, job, [strut]).check(1) succeeds
 }

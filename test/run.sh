@@ -22,6 +22,16 @@ expect_text() {
 expect_exit 0 "$PROGRAM" "$examples/job.json" "$examples/struts.csv"
 expect_text out 'Fit 2 × GS28-300-1400.'
 
+mv out first
+expect_exit 0 "$PROGRAM" "$examples/job.json" "$examples/struts.csv"
+cmp first out
+
+# Only some systems have this device, which refuses every write.
+if [ -c /dev/full ]; then
+  expect_exit 3 sh -c '"$@" > /dev/full' sh "$PROGRAM" "$examples/job.json" "$examples/struts.csv"
+  expect_text err 'the output is incomplete'
+fi
+
 sed 's/150, 900/2000, 2100/' "$examples/job.json" > out_of_reach.json
 expect_exit 1 "$PROGRAM" out_of_reach.json "$examples/struts.csv"
 expect_text err 'no safe design'
