@@ -84,9 +84,10 @@ fn Scale.row_label(self, row: Int) -> Text { "{row * @newtons_per_row} N" }
 
 // Returns a line of ticks, and a line with the angle of each one.
 fn Scale.angle_axis(self) -> List<Text> {
+  has_round_angle = @last_column - @last_column.floor_mod(columns_per_label) >= @first_column
   var ticks: Text = "", labels: Text = ""
   for column in @first_column..=@last_column {
-    if column % columns_per_label == 0 {
+    if column % columns_per_label == 0 or (column == @first_column and not has_round_angle) {
       labels = labels.pad_end(column - @first_column) + "{column * @degrees_per_column}°"
       ticks += "+"
     } else {

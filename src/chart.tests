@@ -21,6 +21,11 @@ test "each force is drawn at its angle, in the nearest row" {
   ]
 }
 
+test "a swing that passes no round angle has its first column labeled" {
+  samples: List<Sample> = [sample(-27, 0, 0), sample(-20, 0, 0), sample(-9, 0, 0)]
+  expect Scale(samples).draw(samples).lines() == ["0 N |xxx", "     +..", "     -3°"]
+}
+
 test "the rows are a round number of newtons apart" {
   expect [0, 1, 2, 3, 5, 6, 11, 21, 51].map(least => round_number(least))
     == [1, 1, 2, 5, 5, 10, 20, 50, 100]
