@@ -67,9 +67,16 @@ pub fn hand_forces(
   // Friction never helps the hand, so a ramp can't both fall and rise by itself.
   claim result.lowering <= result.raising
 
+  net = net_moment(job, placement, angle, temperature)
+  at_handle(job, net, friction_moment(job, placement, angle))
+}
+
+fn friction_moment(job: Job, placement: Placement, angle: Angle) -> Int {
+  require reaches(job, placement, angle)
+
   arm = placement.axis(job, angle).lever_arm(job.pivot())
   seals = job.strut_count * placement.strut.friction_n * 1000 * arm.abs()
-  at_handle(job, net_moment(job, placement, angle, temperature), seals + hinge_friction(job))
+  seals + hinge_friction(job)
 }
 
 // Returns the forces on a ramp that has no struts.
@@ -126,9 +133,11 @@ pub proof fn extremes_bound_the_moment(
   }
 
   axis = placement.axis(job, angle)
+
+  // The push is at least that of the coldest day.
   catalog.pushes_harder_when_warm(placement.strut, axis.length(), job.coldest_c, temperature)
 
-  // With the step above, this puts the push between those of the coldest and hottest days.
+  // It's at most that of the hottest.
   catalog.pushes_harder_when_warm(placement.strut, axis.length(), temperature, job.hottest_c)
   scaling_keeps_between(
     placement.strut.push(axis.length(), job.coldest_c),
@@ -141,4 +150,35 @@ pub proof fn extremes_bound_the_moment(
 proof fn scaling_keeps_between(low: Int, middle: Int, high: Int, factor: Int) {
   require low <= middle <= high
   claim is_between(middle * factor, low * factor, high * factor)
+}
+
+// The same goes for the hand forces.
+pub proof fn extremes_bound_the_forces(
+  job: Job,
+  placement: Placement,
+  angle: Angle,
+  temperature: Celsius,
+) {
+  require reaches(job, placement, angle), job.coldest_c <= temperature <= job.hottest_c
+
+  claim if hand_forces(job, placement, angle, temperature) returns forces
+      and hand_forces(job, placement, angle, job.coldest_c) returns cold
+      and hand_forces(job, placement, angle, job.hottest_c) returns hot {
+    is_between(forces.raising, cold.raising, hot.raising)
+      and is_between(forces.lowering, cold.lowering, hot.lowering)
+  }
+
+  extremes_bound_the_moment(job, placement, angle, temperature)
+  if net_moment(job, placement, angle, temperature) returns net
+      and net_moment(job, placement, angle, job.coldest_c) returns cold
+      and net_moment(job, placement, angle, job.hottest_c) returns hot
+      and friction_moment(job, placement, angle) returns friction {
+    dividing_keeps_between(net + friction, cold + friction, hot + friction, handle_arm(job))
+    dividing_keeps_between(net - friction, cold - friction, hot - friction, handle_arm(job))
+  }
+}
+
+proof fn dividing_keeps_between(value: Int, one: Int, other: Int, divisor: Int) {
+  require is_between(value, one, other), divisor > 0
+  claim is_between(value / divisor, one / divisor, other / divisor)
 }

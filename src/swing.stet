@@ -18,7 +18,7 @@ pub fn worst_force_at(design: Design, angle: Angle) -> Int {
       needed.raising.abs() <= result and needed.lowering.abs() <= result
     }
   } by {
-    balance.extremes_bound_the_moment(design.job, design.placement, angle, temperature)
+    balance.extremes_bound_the_forces(design.job, design.placement, angle, temperature)
   }
 
   claim any temperature in [design.job.coldest_c, design.job.hottest_c] {

@@ -30,17 +30,6 @@ proof fn meets_unless_separated(x: Int, y: Int, left: Int, right: Int, bottom: I
 
   spec at = first_contact(x, y, left, right, bottom, top)
   claim 0 <= at.part <= at.parts and 0 < at.parts <= 1 + x.abs() + y.abs()
-  claim is_within(0, x, at.part, at.parts, left, right) by {
-    cases left > 0
-    cases right < 0
-    cases bottom > 0
-    cases top < 0
-  }
-
-  claim is_within(0, y, at.part, at.parts, bottom, top) by {
-    cases left > 0
-    cases right < 0
-    cases bottom > 0
-    cases top < 0
-  }
+  claim is_within(0, x, at.part, at.parts, left, right)
+  claim is_within(0, y, at.part, at.parts, bottom, top)
 }
