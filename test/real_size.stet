@@ -52,6 +52,11 @@ fn main() -> u8 {
   }
 
   Console.print("{solved} of {options.jobs} jobs have a design")
-  confirm(options.jobs / 2 <= solved < options.jobs, "most jobs to have a design, but not all")
+
+  // A run of just a few jobs can't be expected to have both kinds.
+  if options.jobs >= Options {}.jobs {
+    confirm(options.jobs / 2 <= solved < options.jobs, "most jobs to have a design, but not all")
+  }
+
   0
 }
