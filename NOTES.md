@@ -8,7 +8,7 @@
 ## Rules that must always hold
 1. A strut never bottoms out or overextends at any checked angle.
 2. No part of a strut enters the wheelchair's clear space at any checked angle.
-3. The lowered ramp never rises by itself, even on the hottest day.
+3. The lowered ramp never rises by itself, even on the hottest day and with no friction.
 4. Every hole is at whole millimeters, inside a mounting area.
 5. The printed forces and angles are those of the printed holes and strut, and the worst hand force is never understated.
 6. No safe design is noticeably lighter to use than the printed one, and the workshop is told that there's no design only when there's none.
@@ -20,6 +20,7 @@
 - A strut is as thick as its `diameter_mm` from end to end. The clear space is grown by half of that, with square corners, and touching it counts as entering it.
 - Hand forces are printed to 0.1 N, rounded away from zero. Margins and strut lengths are rounded down.
 - The force table always has both ends of the swing and the hardest angle, whatever `--step` is.
+- A chart's angles are labeled every ten columns from 0°, or at its first column if the swing passes none of those.
 - If the best design is no lighter than the ramp without struts, it's still printed, with a warning.
 - The same files always give the same design.
 - An unknown field in a job is an error, since it could be a misspelled margin. Extra columns in a catalog are ignored.

@@ -38,17 +38,24 @@ Copy [examples/struts.csv](examples/struts.csv), whose figures are made up. Leng
 ## How sure it is
 The checked angles are both ends of the swing and every whole degree between them.
 
-**Checked on every run.** A design is printed only if it passes a safety check. It's proved that one which passes keeps these rules, going by the calculated positions and forces:
+**Checked on every run.** A design is printed only if it passes a safety check. It's proved that a placement passes if and only if it keeps these rules:
 - Both holes are whole millimeters, inside a mounting area.
 - The strut doesn't bottom out, overextend or use its stroke margin, at any checked angle.
-- No point of the strut, with its thickness, is in the clear space at any checked angle.
-- The lowered ramp doesn't rise by itself at any whole degree Celsius from the coldest to the hottest.
+- No point of the strut's center line touches the clear space, grown on each side by half the strut's thickness, at any checked angle.
+- The lowered ramp is held down by at least `hold_down_n` with no help from friction, at every whole degree Celsius from the coldest to the hottest. So it doesn't rise by itself.
 
-**Proved.** The worst hand force is at least the calculated force at every checked angle, in both directions and at each of those temperatures. Rounding a hand force for print never makes it smaller. The design is for the given job, with a strut from the catalog.
+**Proved.**
+- The clear space is checked where the job puts it. The strut runs from the van's hole to the ramp's, once that's turned about the hinge, and its length is the distance between them.
+- The worst hand force is the largest calculated force at any checked angle, in either direction and at any of those temperatures. No checked angle is harder than the one that's named with it. Rounding a hand force for print never makes it smaller.
+- The ranges in which the ramp falls, stays or rises cover each checked angle once, and agree with the calculated forces at each.
+- The design is for the given job, with a strut from the catalog.
 
-**Only tested.**
-- The calculation of positions and forces, against worked examples and a model that uses energy in place of moments.
-- That no safe design is more than 0.1 N lighter, that "no safe design" is said only when there's none, and the reasons for it. These are compared with trying every pair of holes, on small random jobs.
-- Reading the files, the angles at which the ramp moves by itself, and the report's text and charts.
+**Where the proofs stop.** They go by the calculated positions and forces, which are rounded to a micrometer and a millinewton. They take as given the turning of a point by an angle, and the formulas for the weight, the push, the lever arm and friction. They begin after the files are read, and end before the numbers become text. They don't show that a run finishes, or that it can't crash.
 
-It doesn't check the strength of the brackets, or whether the strut hits anything but the clear space.
+**Only tested.** Most of these are judged by a model in test/support, which uses energy in place of moments and calls none of the program's calculations.
+- The positions and forces, against worked examples and the model.
+- The printed holes, margins, angles, charts and table. They're read back from the report and worked out again, on small random jobs, at the ends of the ranges, and for the built program on 150 random jobs of a real size.
+- That no safe design is more than 0.1 N lighter, that "no safe design" is said only when there's none, and the reasons for it. Small random jobs are compared with trying every pair of holes. On those of a real size, the model tries holes 15 mm apart, and every pair within 8 mm of the printed one.
+- Reading the files, and the exit codes.
+
+It doesn't check the strength of the brackets, or whether the strut hits anything but the clear space. Nothing has been compared with a real ramp.
