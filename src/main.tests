@@ -66,6 +66,14 @@ test "a mistake names its file, and exits with 2" with scenarios {
   })
 }
 
+// In the holes that suit the 1400 N strut, the 2500 N one would throw the lowered ramp up.
+test "a catalog that gives two different struts one name is refused" with scenarios {
+  with_files(job_json, catalog_csv + "GS28-300-1400,710,410,2500,3500,28,80\n", () => {
+    expect run_command("job.json struts.csv")
+      == refusal("struts.csv: two different struts are named GS28-300-1400")
+  })
+}
+
 // Changes one byte of a text, or truncates it there.
 fn damaged(text: Str, position: u16, new_byte: u8?) -> Text {
   var bytes = copy text.bytes
