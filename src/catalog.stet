@@ -1,5 +1,7 @@
 // The gas struts that the workshop can buy, and how hard each one pushes.
 import csv
+import printf
+import unicode
 import ./geometry { Radius, micrometers_per_mm }
 import ./job { Celsius }
 
@@ -33,7 +35,19 @@ Problem is Shown {
   fn text(self) -> LogLine { @message }
 }
 
+// A reader can't be expected to tell two names apart if they have the same key.
+fn Strut.name_key(self) -> Text { unicode.name_key(printf.replace_control_chars(@name)) }
+
+// A report gives only a strut's name, so its design has to be safe with any strut of that name.
+spec fn has_clear_names(struts: [Strut]) -> Bool {
+  every one in struts, other in struts {
+    if one.name_key() == other.name_key() { Strut { ..one, name: other.name } == other }
+  }
+}
+
 pub fn parse(text: Str) -> List<Strut> {
+  claim if succeeds { has_clear_names(result) }
+
   struts = csv.decode<Strut>(text, ',', csv.RecordOptions { trim_cells: true })
   if struts.is_empty() { fail Problem.empty }
   struts
