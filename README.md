@@ -33,7 +33,7 @@ Copy [examples/job.json](examples/job.json). Look at the van from the side, with
 | `hold_down_n` | The least force at the handle that lifts the lowered ramp. Optional, and 10 by default |
 
 ## The catalog
-Copy [examples/struts.csv](examples/struts.csv), whose figures are made up. Lengths are between the centers of the end fittings. `extended_n` and `compressed_n` are the gas's push at 20 °C, and `friction_n` is the seals' drag in either direction. The push is taken to be a straight line between those two, and in proportion to the absolute temperature. The ramp is taken to move slowly, on a level van, with no wind.
+Copy [examples/struts.csv](examples/struts.csv), whose figures are made up. A report gives only the strut's name, so struts with different figures need different names. Lengths are between the centers of the end fittings. `extended_n` and `compressed_n` are the gas's push at 20 °C, and `friction_n` is the seals' drag in either direction. The push is taken to be a straight line between those two, and in proportion to the absolute temperature. The ramp is taken to move slowly, on a level van, with no wind.
 
 ## How sure it is
 The checked angles are both ends of the swing and every whole degree between them.
@@ -48,7 +48,7 @@ The checked angles are both ends of the swing and every whole degree between the
 - The clear space is checked where the job puts it. The strut runs from the van's hole to the ramp's, once that's turned about the hinge, and its length is the distance between them.
 - The worst hand force is the largest calculated force at any checked angle, in either direction and at any of those temperatures. No checked angle is harder than the one that's named with it. Rounding a hand force for print never makes it smaller.
 - The ranges in which the ramp falls, stays or rises cover each checked angle once, and agree with the calculated forces at each.
-- The design is for the given job, with a strut from the catalog.
+- The design is for the given job, with a strut from the catalog. Struts that share a name in an accepted catalog have the same figures.
 
 **Where the proofs stop.** They go by the calculated positions and forces, which are rounded to a micrometer and a millinewton. They take as given the turning of a point by an angle, and the formulas for the weight, the push, the lever arm and friction. They begin after the files are read, and end before the numbers become text. They don't show that a run finishes, or that it can't crash.
 

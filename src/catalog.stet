@@ -27,12 +27,15 @@ pub data Strut {
 
 pub Strut is csv.Csv
 
-pub table Problem | message: LogLine {
-  empty           | "the catalog has no struts"
-}
+pub type Problem = empty | shared_name(Text)
 
 Problem is Shown {
-  fn text(self) -> LogLine { @message }
+  fn text(self) -> LogLine {
+    match self {
+      :empty => "the catalog has no struts"
+      :shared_name(name) => "two different struts are named {name}"
+    }
+  }
 }
 
 // A reader can't be expected to tell two names apart if they have the same key.
@@ -50,6 +53,13 @@ pub fn parse(text: Str) -> List<Strut> {
 
   struts = csv.decode<Strut>(text, ',', csv.RecordOptions { trim_cells: true })
   if struts.is_empty() { fail Problem.empty }
+
+  by_name = Map.of(struts, strut => (strut.name_key(), strut))
+  for strut in struts {
+    namesake = by_name[strut.name_key()]
+    if strut != (Strut { ..namesake, name: strut.name }) { fail Problem.shared_name(strut.name) }
+  }
+
   struts
 }
 

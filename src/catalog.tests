@@ -31,3 +31,9 @@ test "a mistake is named" {
   expect complaint(catalog_csv.replace("1400,2000", "-1,2000")).contains("must be 1 to 100000")
   expect complaint(catalog_csv.replace("diameter_mm", "tube")).contains("diameter_mm")
 }
+
+test "a name may be listed again, but only with the same figures" {
+  name = each("GS18-200-400", "gs18-200-400", "GS18-200-400\u{a0}")
+  expect complaint("{catalog_csv}{name},485,285,400,520,18,30") == "accepted"
+  expect complaint("{catalog_csv}{name},485,285,400,520,19,30").starts_with("two different struts")
+}
