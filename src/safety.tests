@@ -64,6 +64,18 @@ test "a ramp that stays down on a mild day is rejected if it would rise on a hot
   expect first_broken_rule(Job { ..job, hold_down_n: 29 }, placement) == :stays_down
 }
 
+// The arm is 240.3593 mm, so the struts' 196.1332 N·m just beats the weight's 196.133 N·m.
+test "a ramp that would only just rise is rejected, even if the job asks for no margin" {
+  placement = Placement {
+    strut: Strut { ..plain_placement().strut, extended_n: 408, compressed_n: 408, friction_n: 0 },
+    van_hole: VanSpot { x: 0, y: -302 },
+    ramp_hole: RampSpot { along: 397, above: 0 },
+  }
+
+  job = Job { ..plain_job(), stroke_margin_mm: 1, hold_down_n: 0 }
+  expect first_broken_rule(job, placement) == :stays_down
+}
+
 test "neither a stiff hinge nor stiff seals count as holding the lowered ramp down" {
   // The struts' 240 N·m beats the weight's 196.133 N·m by far less than either friction.
   strut = Strut { ..plain_placement().strut, extended_n: 500, compressed_n: 500 }
