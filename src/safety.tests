@@ -1,8 +1,10 @@
 import ./catalog { Strut }
-import ./job { RampSpot, Span, VanArea, VanSpot }
+import ./job { Kilograms, RampSpot, Span, VanArea, VanSpot }
 import ./samples { plain_job, plain_placement }
 import ./scenes
+import ./search
 import /test/support/model { Holes, Model }
+import /test/support/vans
 
 fn with_strut(strut: Strut) -> Placement { Placement { ..plain_placement(), strut } }
 
@@ -128,4 +130,22 @@ test "in the random scenes, each rule often divides safe holes from unsafe ones"
   for rule in [Rule.within_stroke, :out_of_clear_space, :stays_down] {
     expect dividing.count(other => other == rule) >= 10
   }
+}
+
+// The model gives the program no benefit of the doubt here.
+test "with no margin, a real design stays down on the lightest ramp that it's approved for" (
+  seed: u32,
+) {
+  set_time_limit(120s)
+  scene = vans.draw(seed)
+  var job = Job { ..scene.job, hold_down_n: 0 }
+  design = search.best_design(job, scene.struts) else return
+  for grams in reverse 1..job.mass_kg.units {
+    lighter = Job { ..job, mass_kg: Kilograms.units(grams) }
+    if not stays_down(lighter, design.placement) { break }
+    job = lighter
+  }
+
+  holes = Holes { van: design.placement.van_hole, ramp: design.placement.ramp_hole }
+  expect Model(job, design.placement.strut).least_holding(holes).unrounded() >= 0.0
 }

@@ -50,6 +50,8 @@ fn within(value: F64, error: F64) -> Estimate {
   Estimate { low: value - error, high: value + error }
 }
 
+pub fn Estimate.unrounded(self) -> F64 { (@low + @high) / 2.0 }
+
 pub fn Estimate.abs(self) -> Estimate {
   Estimate { low: max(max(@low, -@high), 0.0), high: max(-@low, @high) }
 }
@@ -179,10 +181,14 @@ pub fn Model.is_clear(self, holes: Holes, pose: Pose, doubt: Doubt) -> Bool {
   not @job.clear_space.any(space => @enters(holes, pose, space, doubt))
 }
 
+// Returns what holds the lowered ramp down, on the day when that's least.
+pub fn Model.least_holding(self, holes: Holes) -> Estimate {
+  cold = @forces(holes, @poses[0], @job.coldest_c)
+  cold.holding.min(@forces(holes, @poses[0], @job.hottest_c).holding)
+}
+
 pub fn Model.stays_down(self, holes: Holes, doubt: Doubt) -> Bool {
-  [@job.hottest_c, @job.coldest_c].all(celsius => {
-    @forces(holes, @poses[0], celsius).holding.reaches(@job.hold_down_n, doubt)
-  })
+  @least_holding(holes).reaches(@job.hold_down_n, doubt)
 }
 
 pub fn is_in(value: Int, span: Span) -> Bool { span.0 <= value <= span.1 }
