@@ -42,7 +42,7 @@ The checked angles are both ends of the swing and every whole degree between the
 - Both holes are whole millimeters, inside a mounting area.
 - The strut doesn't bottom out, overextend or use its stroke margin, at any checked angle.
 - No point of the strut's center line touches the clear space, grown on each side by half the strut's thickness, at any checked angle.
-- The lowered ramp is held down by at least `hold_down_n` with no help from friction, at every whole degree Celsius from the coldest to the hottest. So it doesn't rise by itself.
+- The lowered ramp is held down by at least `hold_down_n`, and never by less than 0.05 N·m, with no help from friction, at every whole degree Celsius from the coldest to the hottest. So it doesn't rise by itself.
 
 **Proved.**
 - The clear space is checked where the job puts it. The strut runs from the van's hole to the ramp's, once that's turned about the hinge, and its length is the distance between them.
@@ -56,6 +56,7 @@ The checked angles are both ends of the swing and every whole degree between the
 - The positions and forces, against worked examples and the model.
 - The printed holes, margins, angles, charts and table. They're read back from the report and worked out again, on small random jobs, at the ends of the ranges, and for the built program on 150 random jobs of a real size.
 - That no safe design is more than 0.1 N lighter, that "no safe design" is said only when there's none, and the reasons for it. Small random jobs are compared with trying every pair of holes. On those of a real size, the model tries holes 15 mm apart, and every pair within 8 mm of the printed one.
+- That the 0.05 N·m covers rounding, on random jobs of a real size. It may not for struts far stronger or stiffer than a van's.
 - Reading the files, and the exit codes.
 
 It doesn't check the strength of the brackets, or whether the strut hits anything but the clear space. Nothing has been compared with a real ramp.

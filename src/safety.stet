@@ -54,11 +54,12 @@ spec fn never_rises_when_lowered(job: Job, placement: Placement) -> Bool {
   }
 }
 
-// That's still so once the hinge and the seals have worn until they have no friction.
+// That's still so once the hinge and the seals have worn until they have no friction. Whatever the
+// margin, there's at least 0.05 N·m to spare.
 spec fn is_held_down_without_friction(job: Job, placement: Placement) -> Bool {
   every temperature in job.coldest_c..=job.hottest_c {
     if balance.net_moment(job, placement, job.lowered(), temperature) returns moment {
-      moment >= job.hold_down_n * 1000 * balance.handle_arm(job)
+      moment >= job.hold_down_n * 1000 * balance.handle_arm(job) and moment >= 50_000_000
     }
   }
 }
@@ -149,5 +150,10 @@ fn stays_down(job: Job, placement: Placement) -> Bool {
   hot >= needed and cold >= needed
 }
 
+// This is 0.05 N·m, which is more than rounding can add to the net moment of a real ramp.
+const rounding_allowance = 50_000_000
+
 // The least moment that has to hold the lowered ramp down.
-pub fn hold_down_moment(job: Job) -> Int { job.hold_down_n * 1000 * balance.handle_arm(job) }
+pub fn hold_down_moment(job: Job) -> Int {
+  max(job.hold_down_n * 1000 * balance.handle_arm(job), rounding_allowance)
+}

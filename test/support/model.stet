@@ -30,6 +30,9 @@ data Vector { x: F64, y: F64 }
 const length_error = 0.002
 const force_error = 0.001
 
+// README.md promises this moment, even to a job that asks for none.
+const least_hold_down = 50.0
+
 pub fn Model.new(job: Job, strut: Strut) -> Model {
   (lowered, stowed) = (job.lowered_deg.units, job.stowed_deg.units)
   var angles: List<Int> = [lowered]
@@ -64,8 +67,8 @@ fn Estimate.min(self, other: Estimate) -> Estimate {
   Estimate { low: min(@low, other.low), high: min(@high, other.high) }
 }
 
-fn Estimate.reaches(self, limit: Int, doubt: Doubt) -> Bool {
-  (if doubt == :allow { @high } else { @low }) >= F64(limit)
+fn Estimate.reaches(self, limit: F64, doubt: Doubt) -> Bool {
+  (if doubt == :allow { @high } else { @low }) >= limit
 }
 
 // Returns where a spot on the ramp is, from the hinge. It moves by (-y, x) for each radian.
@@ -155,7 +158,7 @@ pub fn Model.spare_stroke(self, holes: Holes) -> (Estimate, Estimate) {
 
 pub fn Model.fits_stroke(self, holes: Holes, pose: Pose, doubt: Doubt) -> Bool {
   (inward, outward) = @spare_stroke_at(holes, pose)
-  inward.min(outward).reaches(@job.stroke_margin_mm, doubt)
+  inward.min(outward).reaches(F64(@job.stroke_margin_mm), doubt)
 }
 
 // Returns the first and last fractions of a move that are within `radius` of `span`.
@@ -188,7 +191,8 @@ pub fn Model.least_holding(self, holes: Holes) -> Estimate {
 }
 
 pub fn Model.stays_down(self, holes: Holes, doubt: Doubt) -> Bool {
-  @least_holding(holes).reaches(@job.hold_down_n, doubt)
+  travel = @poses[0].place(@job.handle).size()
+  @least_holding(holes).reaches(max(F64(@job.hold_down_n), least_hold_down / travel), doubt)
 }
 
 pub fn is_in(value: Int, span: Span) -> Bool { span.0 <= value <= span.1 }
