@@ -32,6 +32,14 @@ if [ -c /dev/full ]; then
   expect_text err 'the output is incomplete'
 fi
 
+# This pipe's reader has gone before the program starts.
+mkfifo pipe
+: < pipe &
+exec 3> pipe
+wait
+expect_exit 3 sh -c '"$@" >&3' sh "$PROGRAM" "$examples/job.json" "$examples/struts.csv"
+expect_text err 'the output is incomplete'
+
 sed 's/150, 900/2000, 2100/' "$examples/job.json" > out_of_reach.json
 expect_exit 1 "$PROGRAM" out_of_reach.json "$examples/struts.csv"
 expect_text err 'no safe design'
