@@ -26,4 +26,4 @@
 - An unknown field in a job is an error, since it could be a misspelled margin. Extra columns in a catalog are ignored.
 - A catalog may repeat a strut. Names that differ only in case, or in spaces at their ends, count as the same.
 - Each number has a range that's far wider than a ramp needs, such as 10 m either way for a position. One outside it is refused, with its name and range.
-- If the output can't be written, the exit code is 3.
+- If a report or a list of reasons can't be written, as to a full disk or a closed pipe, the exit code is 3.

@@ -27,7 +27,7 @@ fn read_text(file: cli.File) -> Text {
 }
 
 fn print(output: Str) {
-  io.with_stdout(printer => printer(output)) catch e {
+  io.write_stdout(output) catch e {
     fail Failure.write_failed("the output is incomplete: {e.text()}")
   }
 }
