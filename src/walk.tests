@@ -1,7 +1,7 @@
 import ./balance { Placement }
 import ./job { RampSpot, VanArea, VanSpot }
 import ./safety
-import ./samples { plain_job, plain_placement }
+import ./samples { example_job, example_struts, plain_job, plain_placement }
 import ./scenes
 import ./swing
 
@@ -28,4 +28,17 @@ test "a long walk comes to every safe pair that's below its limit, once" {
     skipped = safety.approve(job, placement) catch _ { continue }
     expect F64(swing.worst_force(skipped)) / 1000.0 >= limit
   }
+}
+
+// Every design that's lighter than 302 N swings through the anchor.
+test "a small clear space doesn't make a walk crawl" {
+  set_time_limit(120s)
+  var job = example_job()
+  job.van_areas = [VanArea { name: "wall", x: (-700, 60), y: (230, 1200) }]
+  job.ramp_areas[0].above = (-10, 150)
+  job.clear_space.push(VanArea { name: "anchor", x: (70, 70), y: (520, 530) })
+
+  var pairs = Walk(job, Bounds(job, example_struts()[3]))
+  expect pairs.next_pair(302.0) is none
+  expect pairs.visits < 50_000
 }
