@@ -3,6 +3,7 @@ import ./job { VanArea }
 import ./samples { plain_job, plain_placement }
 import ./scenes
 import ./swing
+import /test/support/model { Model }
 
 fn widened(span: Span, amount: Int) -> Span { (span.0 - amount, span.1 + amount / 3) }
 
@@ -92,4 +93,24 @@ test "a block is ruled out if its best holes just touch the clear space" {
   rail = Block { x: (0, 10), y: (-200, -100), along: (300, 400), above: (50, 90) }
   expect bounds.least_force(rail, F64.infinity()) is none
   expect bounds.least_force(Block { ..rail, above: (49, 90) }, F64.infinity()) is not none
+}
+
+test "a block is ruled out if, at some angle, all of its struts are in one clear space" (
+  seed: u32,
+) {
+  set_time_limit(120s)
+  scene = scenes.small(seed)
+  (van, ramp) = (scene.job.van_areas[0], scene.job.ramp_areas[0])
+  strut = scene.struts[0]
+  block = Block { x: van.x, y: van.y, along: ramp.along, above: ramp.above }
+  pairs = scenes.placements(strut, van, ramp).map(placement => {
+    model.Holes { van: placement.van_hole, ramp: placement.ramp_hole }
+  })
+
+  for space in scene.job.clear_space {
+    alone = Model(Job { ..scene.job, clear_space: [space] }, strut)
+    if alone.poses.any(pose => not pairs.any(holes => alone.is_clear(holes, pose, :allow))) {
+      expect watchful(scene.job, strut).least_force(block, F64.infinity()) is none
+    }
+  }
 }
