@@ -17,6 +17,9 @@ const force_slack = 0.005
 // A hole that's this near a clear space is rounded onto its edge, and so touches it.
 const touching = 0.0001
 
+// Rounding a hole moves it less than this, so it can't free a strut that's this deep in a space.
+const buried = 0.001
+
 data Vector { x: F64, y: F64 }
 data Interval { low: F64, high: F64 }
 
@@ -214,9 +217,28 @@ fn Bounds.hand_moment(self, pose: Pose, lift: F64, friction_share: F64) -> F64 {
 // Returns true if the strut is too deep in the space for any of the holes to get it out.
 fn Space.is_entered(self, holes: Holes, ramp: Vector, pose: Pose) -> Bool {
   (cos, sin, half) = (pose.cos.abs(), pose.sin.abs(), holes.ramp_half_size)
-  @depth(holes.van, ramp) > max(holes.van_radius, holes.ramp_radius)
+  @stops_every_strut(holes, pose)
     or @covers(holes.van, holes.van_half_size)
     or @covers(ramp, Vector { x: half.x * cos + half.y * sin, y: half.x * sin + half.y * cos })
+}
+
+// Seen from either end of a strut, the space casts a convex shadow. So if it stops each strut that
+// joins two corners, it stops all those between them.
+fn Space.stops_every_strut(self, holes: Holes, pose: Pose) -> Bool {
+  corners(holes.ramp, holes.ramp_half_size).all(ramp => {
+    corners(holes.van, holes.van_half_size).all(van => @depth(van, ramp.turned(pose)) > buried)
+  })
+}
+
+fn corners(center: Vector, half_size: Vector) -> [Vector; 4] {
+  (left, right) = (center.x - half_size.x, center.x + half_size.x)
+  (bottom, top) = (center.y - half_size.y, center.y + half_size.y)
+  [
+    Vector { x: left, y: bottom },
+    Vector { x: right, y: top },
+    Vector { x: left, y: top },
+    Vector { x: right, y: bottom },
+  ]
 }
 
 // Returns true if all of a rectangle is in the space, or on its edge.
