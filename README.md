@@ -46,11 +46,12 @@ The checked angles are both ends of the swing and every whole degree between the
 
 **Proved.**
 - The clear space is checked where the job puts it. The strut runs from the van's hole to the ramp's, once that's turned about the hinge, and its length is the distance between them.
+- At 20 °C, the push at each end of the stroke is the catalog's. Every degree of warmth adds to the push.
 - The worst hand force is the largest calculated force at any checked angle, in either direction and at any of those temperatures. No checked angle is harder than the one that's named with it. Rounding a hand force for print never makes it smaller.
 - The ranges in which the ramp falls, stays or rises cover each checked angle once, and agree with the calculated forces at each.
 - The design is for the given job, with a strut from the catalog. Struts that share a name in an accepted catalog have the same figures.
 
-**Where the proofs stop.** They go by the calculated positions and forces, which are rounded to a micrometer and a millinewton. They take as given the turning of a point by an angle, and the formulas for the weight, the push, the lever arm and friction. They begin after the files are read, and end before the numbers become text. They don't show that a run finishes, or that it can't crash.
+**Where the proofs stop.** They go by the calculated positions and forces, which are rounded to a micrometer and a millinewton. They take as given the turning of a point by an angle, the formulas for the weight, the push, the lever arm and friction, and how those add up to a hand force for all the struts on a given day. They begin after the files are read, and end before the numbers become text. They don't show that a run finishes, or that it can't crash.
 
 **Only tested.** Most of these are judged by a model in test/support, which uses energy in place of moments and calls none of the program's calculations.
 - The positions and forces, against worked examples and the model.

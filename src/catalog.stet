@@ -80,6 +80,12 @@ pub const rated_temperature: Celsius = 20
 pub fn Strut.push(self, length: Int, temperature: Celsius) -> Int {
   require @compressed() <= length <= @extended()
 
+  // At 20 °C, each end of the stroke has the catalog's own figure.
+  claim if temperature == 20 and length == @extended_mm.units * 100 { result == @extended_n * 1000 }
+  claim if temperature == 20 and length == @compressed_mm.units * 100 {
+    result == @compressed_n * 1000
+  }
+
   gain = (@compressed_n - @extended_n) * 1000
   rated = @extended_n * 1000 + gain * (@extended() - length) / (@extended() - @compressed())
   rated * absolute(temperature) / absolute(rated_temperature)
@@ -88,4 +94,5 @@ pub fn Strut.push(self, length: Int, temperature: Celsius) -> Int {
 pub proof fn pushes_harder_when_warm(strut: Strut, length: Int, cooler: Celsius, warmer: Celsius) {
   require strut.compressed() <= length <= strut.extended(), cooler <= warmer
   claim 0 < strut.push(length, cooler) <= strut.push(length, warmer)
+  claim if cooler < warmer { strut.push(length, cooler) < strut.push(length, warmer) }
 }
