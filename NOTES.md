@@ -2,8 +2,12 @@
 
 ## Open questions
 - **Is the ramp one rigid piece while it swings?** It's taken to be. A ramp with two leaves is entered as it's lifted, with its leaves folded together.
-- **How near a limit may a design go?** The gentlest design usually sits right on one, and real struts differ from their catalog. So a job has margins, which default to 10 mm of unused stroke at each end, and 10 N at the handle to lift the lowered ramp. The workshop should confirm those figures.
+- **How near a limit may a design go?** The gentlest design usually sits right on one, and real struts differ from their catalog. So a job has margins, which default to 10 mm of unused stroke at each end, and 10 N at the handle to lift the lowered ramp. In the example, struts that push 7% harder than their catalog use up all of that 10 N. The workshop should confirm those figures.
 - **Does the clear space have a width?** The spec gives none, so everything is seen from the side, and a strut that overlaps the clear space in that view is taken to enter it.
+- **Is the ramp ever lowered onto a curb?** It has to stay down only at `lowered_deg`. The example's ramp is held down by 10 N there on the hottest day, but by 5.5 N if it rests level. The alternative is a range of lowered angles.
+- **Should the stowed ramp have to stay up?** One that falls by itself is reported, and not refused, since it's taken to have a latch.
+- **May a strut pass closer to a corner of the clear space?** The corners are grown square, so a 20 mm strut that misses one by 4 mm can be said to enter it. Round corners would allow those designs.
+- **Should a long search give up?** It runs until it has the best design. Areas that are meters across can take minutes, most often with a tiny swing or a handle next to the hinge. The alternative is a limit, after which it prints the best safe design so far.
 
 ## Rules that must always hold
 1. A strut never bottoms out or overextends at any checked angle.
