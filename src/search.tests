@@ -2,6 +2,7 @@ import ./job { RampSpot, VanSpot }
 import ./samples { example_job, example_struts, plain_job, plain_placement }
 import ./scenes
 import /test/support/scene { Scene }
+import /test/support/vans
 
 fn lightest_by_brute_force(scene: Scene) -> Int? {
   var forces = List<Int>()
@@ -67,4 +68,25 @@ test "a hole may be on the hinge, where the strut does nothing" {
   design = best_design(job, [plain_placement().strut]) else panic("501 mm is in the stroke")
   expect design.placement.van_hole == VanSpot { x: 0, y: 0 }
   expect design.placement.ramp_hole == RampSpot { along: 501, above: 0 }
+}
+
+fn choice(seed: Int) -> Text {
+  scene = vans.draw(seed)
+  design = best_design(scene.job, scene.struts) else return "no design"
+  (van, ramp) = (design.placement.van_hole, design.placement.ramp_hole)
+  "{design.placement.strut.name} from ({van.x}, {van.y}) to ({ramp.along}, {ramp.above})"
+}
+
+// Many designs are within 0.1 N of the best, and a job without tolerances has to keep its own.
+test choice {
+  0 => "GS-1 from (605, 476) to (507, 2)"
+  1 => "GS-0 from (1239, 159) to (517, -24)"
+  2 => "GS-1 from (-2342, 410) to (368, -4)"
+  3 => "GS-1 from (1117, 424) to (407, 25)"
+  4 => "GS-0 from (-1414, 722) to (438, 5)"
+  5 => "GS-0 from (-1248, 279) to (443, 32)"
+  6 => "GS-1 from (1423, 1114) to (-22, -9)"
+  7 => "GS-0 from (1223, -188) to (501, 41)"
+  8 => "GS-0 from (1974, 262) to (303, 63)"
+  9 => "GS-1 from (-3050, 144) to (-51, 1)"
 }
