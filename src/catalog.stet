@@ -12,6 +12,9 @@ pub type Force = Int where 1 <= it <= 100_000
 pub type Friction = Int where 0 <= it <= 100_000
 pub type Name = Text where not it.is_blank(), "can't be blank"
 
+// The percentage by which a new strut's push may differ from the catalog's, either way.
+pub type Tolerance = Int where 0 <= it <= 25
+
 // Lengths are between the centers of the end fittings, and forces are at 20 °C.
 pub data Strut {
   name: Name,
@@ -20,12 +23,15 @@ pub data Strut {
   extended_n: Force,
   compressed_n: Force,
   diameter_mm: Diameter,
-  friction_n: Friction,  // The seals resist movement in either direction by this much.
+  friction_n: Friction,              // The seals resist movement in either direction by this much.
+  tolerance_pct: Tolerance? = none,  // This is none for a blank cell.
 }
   where compressed_mm < extended_mm, "compressed_mm must be below extended_mm",
     extended_n <= compressed_n, "compressed_n can't be below extended_n"
 
 pub Strut is csv.Csv
+
+pub fn Strut.tolerance(self) -> Tolerance { @tolerance_pct else 0 }
 
 pub type Problem = empty | shared_name(Text)
 
@@ -51,8 +57,12 @@ spec fn has_clear_names(struts: [Strut]) -> Bool {
 pub fn parse(text: Str) -> List<Strut> {
   claim if succeeds { has_clear_names(result) }
 
-  struts = csv.decode<Strut>(text, ',', csv.RecordOptions { trim_cells: true })
+  options = csv.RecordOptions { allow_missing: ["tolerance_pct"], trim_cells: true }
+  var struts = csv.decode<Strut>(text, ',', options)
   if struts.is_empty() { fail Problem.empty }
+
+  // A blank cell has to agree with a namesake's 0.
+  for edit strut in struts { strut.tolerance_pct = strut.tolerance() }
 
   by_name = Map.of(struts, strut => (strut.name_key(), strut))
   for strut in struts {

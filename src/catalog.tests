@@ -37,3 +37,22 @@ test "a name may be listed again, but only with the same figures" {
   expect complaint("{catalog_csv}{name},485,285,400,520,18,30") == "accepted"
   expect complaint("{catalog_csv}{name},485,285,400,520,19,30").starts_with("two different struts")
 }
+
+// Returns a catalog that lists one strut for each of these cells.
+fn with_tolerances(cells: [Str]) -> Text {
+  rows = cells.map(cell => "A,485,285,400,520,18,30,{cell}\n")
+  "{catalog_csv.lines()[0]},tolerance_pct\n{rows.join("")}"
+}
+
+test "a tolerance is a whole number up to 25, and 0 if its cell is blank or its column missing" {
+  expect parse(with_tolerances(["25"]))[0].tolerance_pct == 25
+  expect parse(with_tolerances([each("0", "", " ", `""`)]))[0].tolerance_pct == 0
+  expect example_struts()[0].tolerance_pct == 0
+  expect complaint(with_tolerances([each("26", "-1", "2.5", "5%", "x")])).contains("tolerance_pct")
+}
+
+test "struts that share a name have to share their tolerance" {
+  expect complaint(with_tolerances(["", "0"])) == "accepted"
+  expect complaint(with_tolerances(["5", "5"])) == "accepted"
+  expect complaint(with_tolerances(["5", ""])) == "two different struts are named A"
+}

@@ -14,6 +14,10 @@ pub type StrutCount = Int where 1 <= it <= 8
 pub type StrokeMargin = Int where 1 <= it <= 1000
 pub type HoldDown = Int where 0 <= it <= 10_000
 
+// These two ranges come from the requirements.
+pub type DrillTolerance = Int where 0 <= it <= 5
+pub type GasLoss = Int where 0 <= it <= 50
+
 // Both ends are included.
 pub type Span = (Millimeters, Millimeters) where it.0 <= it.1, "must have the lower end first"
 
@@ -42,9 +46,20 @@ pub data Job {
   hinge_friction_nm: NewtonMeters = 0,
   stroke_margin_mm: StrokeMargin = 10,
   hold_down_n: HoldDown = 10,
+  drill_tolerance_mm: DrillTolerance = 0,
+  gas_loss_pct: GasLoss = 0,
 }
   where lowered_deg < stowed_deg, "lowered_deg must be below stowed_deg",
-    coldest_c <= hottest_c, "coldest_c can't be above hottest_c"
+    coldest_c <= hottest_c, "coldest_c can't be above hottest_c",
+    van_areas.any(area => has_room(area.x, area.y, drill_tolerance_mm)),
+    "no van area is large enough for drill_tolerance_mm",
+    ramp_areas.any(area => has_room(area.along, area.above, drill_tolerance_mm)),
+    "no ramp area is large enough for drill_tolerance_mm"
+
+// Returns true if a rectangle can hold all the landings of a hole.
+pub fn has_room(across: Span, up: Span, tolerance: DrillTolerance) -> Bool {
+  min(across.1 - across.0, up.1 - up.0) >= 2 * tolerance
+}
 
 pub Job is Json
 

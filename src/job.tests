@@ -35,3 +35,35 @@ test "a mistake is named" {
   expect complaint(`{ "name": "side rail", "along": [150, 900], "above": [-10, 45] }`, "")
     == `"ramp_areas": needs at least one area`
 }
+
+fn complaint_about(field: Str, value: Str) -> Text {
+  complaint(`"mass_kg"`, "\"{field}\": {value}, \"mass_kg\"")
+}
+
+test "a tolerance is a whole number in its range, and 0 by default" {
+  expect example_job().drill_tolerance_mm == 0 and example_job().gas_loss_pct == 0
+
+  (field, most) = each(("drill_tolerance_mm", 5), ("gas_loss_pct", 50))
+  expect complaint_about(field, "0") == "accepted"
+  expect complaint_about(field, "{most}") == "accepted"
+  expect complaint_about(field, "{most + 1}") == "\"{field}\": must be 0 to {most}"
+  expect complaint_about(field, each("-1", "1.5", `"2"`, "true", "null")).contains(field)
+}
+
+// Returns the error for the example with a drill tolerance of 2 mm, and these sides of its areas.
+fn complaint_with_sides(sill_x: Str, floor_y: Str, rail_above: Str) -> Text {
+  source = job_json
+    .replace(`"mass_kg"`, `"drill_tolerance_mm": 2, "mass_kg"`)
+    .replace("-50, 60", sill_x)
+    .replace("290, 340", floor_y)
+    .replace("-10, 45", rail_above)
+  _ = parse(source) catch e { return "{e}" }
+  "accepted"
+}
+
+test complaint_with_sides {
+  "0, 4", "0, 3", "0, 4" => "accepted"
+  "0, 3", "0, 4", "0, 4" => "accepted"
+  "0, 3", "0, 3", "0, 4" => "no van area is large enough for drill_tolerance_mm"
+  "0, 4", "0, 4", "0, 3" => "no ramp area is large enough for drill_tolerance_mm"
+}
