@@ -1,7 +1,7 @@
-// Balances the moments about the hinge, for one placement at one angle and temperature.
+// Balances the moments about the hinge, for one placement at one angle, temperature and strength.
 //
 // Forces are in millinewtons and lengths in micrometers, so moments are in nanonewton-meters.
-import ./catalog { Strut }
+import ./catalog { Strength, Strut }
 import ./geometry { Angle, Point, Segment }
 import ./job { Celsius, Job, RampSpot, VanSpot }
 
@@ -48,12 +48,18 @@ pub fn weight_moment(job: Job, angle: Angle) -> Int {
 pub fn hinge_friction(job: Job) -> Int { job.hinge_friction_nm.units * 1_000_000 }
 
 // Returns the moment that the weight has left over after the struts' push, ignoring friction.
-pub fn net_moment(job: Job, placement: Placement, angle: Angle, temperature: Celsius) -> Int {
+pub fn net_moment(
+  job: Job,
+  placement: Placement,
+  angle: Angle,
+  temperature: Celsius,
+  strength: Strength = 100,
+) -> Int {
   require reaches(job, placement, angle)
 
   axis = placement.axis(job, angle)
   leverage = job.strut_count * axis.lever_arm(job.pivot())
-  weight_moment(job, angle) - placement.strut.push(axis.length(), temperature) * leverage
+  weight_moment(job, angle) - placement.strut.push(axis.length(), temperature, strength) * leverage
 }
 
 pub fn hand_forces(
@@ -61,13 +67,14 @@ pub fn hand_forces(
   placement: Placement,
   angle: Angle,
   temperature: Celsius,
+  strength: Strength = 100,
 ) -> HandForces {
   require reaches(job, placement, angle)
 
   // Friction never helps the hand, so a ramp can't both fall and rise by itself.
   claim result.lowering <= result.raising
 
-  net = net_moment(job, placement, angle, temperature)
+  net = net_moment(job, placement, angle, temperature, strength)
   at_handle(job, net, friction_moment(job, placement, angle))
 }
 
@@ -104,45 +111,51 @@ pub proof fn net_moment_ignores_friction(
   placement: Placement,
   angle: Angle,
   temperature: Celsius,
+  strength: Strength,
 ) {
   require reaches(job, placement, angle)
 
   spec worn_job = Job { ..job, hinge_friction_nm: 0 }
   spec worn = Placement { ..placement, strut: Strut { ..placement.strut, friction_n: 0 } }
-  claim net_moment(worn_job, worn, angle, temperature)
-    == net_moment(job, placement, angle, temperature)
+  claim net_moment(worn_job, worn, angle, temperature, strength)
+    == net_moment(job, placement, angle, temperature, strength)
 }
 
 pub spec fn is_between(value: Int, one: Int, other: Int) -> Bool {
   min(one, other) <= value <= max(one, other)
 }
 
-// The coldest and hottest days are the only ones to check, because the rest lie between them.
+// Only the weakest strut on the coldest day and the strongest on the hottest need to be checked,
+// because the rest lie between them.
 pub proof fn extremes_bound_the_moment(
   job: Job,
   placement: Placement,
   angle: Angle,
   temperature: Celsius,
+  strength: Strength,
+  weakest: Strength,
+  strongest: Strength,
 ) {
-  require reaches(job, placement, angle), job.coldest_c <= temperature <= job.hottest_c
+  require reaches(job, placement, angle)
+  require job.coldest_c <= temperature <= job.hottest_c, weakest <= strength <= strongest
 
-  claim if net_moment(job, placement, angle, temperature) returns moment
-      and net_moment(job, placement, angle, job.coldest_c) returns cold
-      and net_moment(job, placement, angle, job.hottest_c) returns hot {
+  claim if net_moment(job, placement, angle, temperature, strength) returns moment
+      and net_moment(job, placement, angle, job.coldest_c, weakest) returns cold
+      and net_moment(job, placement, angle, job.hottest_c, strongest) returns hot {
     is_between(moment, cold, hot)
   }
 
-  axis = placement.axis(job, angle)
+  (strut, axis) = (placement.strut, placement.axis(job, angle))
 
   // The push is at least that of the coldest day.
-  catalog.pushes_harder_when_warm(placement.strut, axis.length(), job.coldest_c, temperature)
+  catalog.push_never_drops(strut, axis.length(), job.coldest_c, temperature, weakest, strength)
 
   // It's at most that of the hottest.
-  catalog.pushes_harder_when_warm(placement.strut, axis.length(), temperature, job.hottest_c)
+  catalog.push_never_drops(strut, axis.length(), temperature, job.hottest_c, strength, strongest)
   scaling_keeps_between(
-    placement.strut.push(axis.length(), job.coldest_c),
-    placement.strut.push(axis.length(), temperature),
-    placement.strut.push(axis.length(), job.hottest_c),
+    strut.push(axis.length(), job.coldest_c, weakest),
+    strut.push(axis.length(), temperature, strength),
+    strut.push(axis.length(), job.hottest_c, strongest),
     job.strut_count * axis.lever_arm(job.pivot()),
   )
 }
@@ -158,20 +171,24 @@ pub proof fn extremes_bound_the_forces(
   placement: Placement,
   angle: Angle,
   temperature: Celsius,
+  strength: Strength,
+  weakest: Strength,
+  strongest: Strength,
 ) {
-  require reaches(job, placement, angle), job.coldest_c <= temperature <= job.hottest_c
+  require reaches(job, placement, angle)
+  require job.coldest_c <= temperature <= job.hottest_c, weakest <= strength <= strongest
 
-  claim if hand_forces(job, placement, angle, temperature) returns forces
-      and hand_forces(job, placement, angle, job.coldest_c) returns cold
-      and hand_forces(job, placement, angle, job.hottest_c) returns hot {
+  claim if hand_forces(job, placement, angle, temperature, strength) returns forces
+      and hand_forces(job, placement, angle, job.coldest_c, weakest) returns cold
+      and hand_forces(job, placement, angle, job.hottest_c, strongest) returns hot {
     is_between(forces.raising, cold.raising, hot.raising)
       and is_between(forces.lowering, cold.lowering, hot.lowering)
   }
 
-  extremes_bound_the_moment(job, placement, angle, temperature)
-  if net_moment(job, placement, angle, temperature) returns net
-      and net_moment(job, placement, angle, job.coldest_c) returns cold
-      and net_moment(job, placement, angle, job.hottest_c) returns hot
+  extremes_bound_the_moment(job, placement, angle, temperature, strength, weakest, strongest)
+  if net_moment(job, placement, angle, temperature, strength) returns net
+      and net_moment(job, placement, angle, job.coldest_c, weakest) returns cold
+      and net_moment(job, placement, angle, job.hottest_c, strongest) returns hot
       and friction_moment(job, placement, angle) returns friction {
     dividing_keeps_between(net + friction, cold + friction, hot + friction, handle_arm(job))
     dividing_keeps_between(net - friction, cold - friction, hot - friction, handle_arm(job))

@@ -10,6 +10,12 @@ test "forces that were worked out by hand" {
     == HandForces { raising: 101_066, lowering: 95_066 }
 }
 
+test "a weak strut has as much friction as any other" {
+  // Half of the struts' 144 N·m is gone.
+  expect hand_forces(plain_job(), plain_placement(), 0, 20, 50)
+    == HandForces { raising: 136_133, lowering: 112_133 }
+}
+
 test "the ramp moves only when it overcomes friction" {
   expect HandForces { raising: 9, lowering: 1 }.motion() == :falls
   expect HandForces { raising: 9, lowering: 0 }.motion() == :stays

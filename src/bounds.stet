@@ -5,7 +5,8 @@
 // newtons, and points are measured from the hinge.
 import ./balance
 import ./block { Block }
-import ./catalog { Strut }
+import ./builds
+import ./catalog { Strength, Strut }
 import ./geometry { Angle }
 import ./job { Celsius, Job, Span }
 import ./safety
@@ -47,7 +48,8 @@ pub type Bounds {
   unwatched: List<Pose>,
   spaces: List<Space>,
   lengths: Interval,  // This leaves out the margins.
-  warmth: Interval,   // The push on the coldest and hottest days, as a multiple of the rated one.
+  // The weakest and strongest push on any day, as a multiple of the rated one.
+  push_scale: Interval,
   push_at_zero: F64,  // The struts' total push is this, less `push_per_mm` for each of its length.
   push_per_mm: F64,
   push_slack: F64,
@@ -65,6 +67,8 @@ fn warmth(temperature: Celsius) -> F64 {
   F64(catalog.absolute(temperature)) / F64(catalog.absolute(catalog.rated_temperature))
 }
 
+fn share(strength: Strength) -> F64 { F64(strength) / 100.0 }
+
 pub fn Bounds.new(job: Job, strut: Strut) -> Bounds {
   hinge = Vector { x: F64(job.hinge.x), y: F64(job.hinge.y) }
   radius = millimeters(strut.radius())
@@ -72,10 +76,16 @@ pub fn Bounds.new(job: Job, strut: Strut) -> Bounds {
   count = F64(job.strut_count)
   stroke = millimeters(strut.extended() - strut.compressed())
   push_per_mm = count * F64(strut.compressed_n - strut.extended_n) / stroke
+  (weakest, strongest) = (share(builds.weakest(job, strut)), share(builds.strongest(strut)))
+  push_scale = Interval {
+    low: warmth(job.coldest_c) * weakest,
+    high: warmth(job.hottest_c) * strongest,
+  }
+
   Bounds {
     hinge,
-    watched: [pose(job, job.lowered()), pose(job, job.stowed())],
-    unwatched: job.checked_angles().map(angle => pose(job, angle)),
+    watched: [pose(job, job.lowered(), push_scale), pose(job, job.stowed(), push_scale)],
+    unwatched: job.checked_angles().map(angle => pose(job, angle, push_scale)),
     spaces: job.clear_space.map(space => Space {
       center: Vector { x: middle(space.x) - hinge.x, y: middle(space.y) - hinge.y },
       half_size: Vector { x: half_width(space.x) + radius, y: half_width(space.y) + radius },
@@ -84,21 +94,21 @@ pub fn Bounds.new(job: Job, strut: Strut) -> Bounds {
       low: millimeters(strut.compressed() + margin),
       high: millimeters(strut.extended() - margin),
     },
-    warmth: Interval { low: warmth(job.coldest_c), high: warmth(job.hottest_c) },
+    push_scale,
     push_at_zero: count * F64(strut.extended_n) + push_per_mm * millimeters(strut.extended()),
     push_per_mm,
-    push_slack: count * force_slack,
+    push_slack: count * force_slack / weakest,  // Rounding takes a larger share of a weak push.
     seal_friction: count * F64(strut.friction_n),
     hinge_friction: newton_millimeters(balance.hinge_friction(job)),
     handle_arm: millimeters(balance.handle_arm(job)),
   }
 }
 
-fn pose(job: Job, angle: Angle) -> Pose {
+fn pose(job: Job, angle: Angle, push_scale: Interval) -> Pose {
   weight_moment = newton_millimeters(balance.weight_moment(job, angle))
   spare = weight_moment - newton_millimeters(safety.hold_down_moment(job))
   most_lift = if angle == job.lowered() {
-    min(spare / warmth(job.coldest_c), spare / warmth(job.hottest_c))
+    min(spare / push_scale.low, spare / push_scale.high)
   } else {
     F64.infinity()
   }
@@ -198,7 +208,7 @@ fn Bounds.least_force_at(self, holes: Holes, pose: Pose) -> F64 {
   // The hand's moment is convex in the lift. It bends only where the lift is zero, and where the
   // coldest and hottest days are equally far from balance.
   friction_share = @seal_friction / strongest
-  balanced = 2.0 * pose.weight_moment / (@warmth.low + @warmth.high)
+  balanced = 2.0 * pose.weight_moment / (@push_scale.low + @push_scale.high)
   moment = min(
     @hand_moment(pose, balanced.clamp(least_lift, most_lift), friction_share),
     @hand_moment(pose, F64(0).clamp(least_lift, most_lift), friction_share),
@@ -209,8 +219,8 @@ fn Bounds.least_force_at(self, holes: Holes, pose: Pose) -> F64 {
 }
 
 fn Bounds.hand_moment(self, pose: Pose, lift: F64, friction_share: F64) -> F64 {
-  cold = pose.weight_moment - lift * @warmth.low
-  hot = pose.weight_moment - lift * @warmth.high
+  cold = pose.weight_moment - lift * @push_scale.low
+  hot = pose.weight_moment - lift * @push_scale.high
   max(cold.abs(), hot.abs()) + lift.abs() * friction_share + @hinge_friction
 }
 

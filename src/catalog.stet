@@ -15,6 +15,9 @@ pub type Name = Text where not it.is_blank(), "can't be blank"
 // The percentage by which a new strut's push may differ from the catalog's, either way.
 pub type Tolerance = Int where 0 <= it <= 25
 
+// A real strut's push, as a percentage of the catalog's.
+pub type Strength = Int where 25 <= it <= 125
+
 // Lengths are between the centers of the end fittings, and forces are at 20 °C.
 pub data Strut {
   name: Name,
@@ -87,22 +90,37 @@ pub const rated_temperature: Celsius = 20
 
 // Returns the gas's push in millinewtons, at a length in micrometers. It's a straight line between
 // the catalog's two forces, and is in proportion to the absolute temperature.
-pub fn Strut.push(self, length: Int, temperature: Celsius) -> Int {
+pub fn Strut.push(self, length: Int, temperature: Celsius, strength: Strength = 100) -> Int {
   require @compressed() <= length <= @extended()
 
-  // At 20 °C, each end of the stroke has the catalog's own figure.
-  claim if temperature == 20 and length == @extended_mm.units * 100 { result == @extended_n * 1000 }
+  // At 20 °C, each end of the stroke has that percentage of the catalog's own figure.
+  claim if temperature == 20 and length == @extended_mm.units * 100 {
+    result * 100 == @extended_n * 1000 * strength
+  }
+
   claim if temperature == 20 and length == @compressed_mm.units * 100 {
-    result == @compressed_n * 1000
+    result * 100 == @compressed_n * 1000 * strength
   }
 
   gain = (@compressed_n - @extended_n) * 1000
   rated = @extended_n * 1000 + gain * (@extended() - length) / (@extended() - @compressed())
-  rated * absolute(temperature) / absolute(rated_temperature)
+  rated * absolute(temperature) * strength / (absolute(rated_temperature) * 100)
 }
 
 pub proof fn pushes_harder_when_warm(strut: Strut, length: Int, cooler: Celsius, warmer: Celsius) {
   require strut.compressed() <= length <= strut.extended(), cooler <= warmer
   claim 0 < strut.push(length, cooler) <= strut.push(length, warmer)
   claim if cooler < warmer { strut.push(length, cooler) < strut.push(length, warmer) }
+}
+
+pub proof fn push_never_drops(
+  strut: Strut,
+  length: Int,
+  cooler: Celsius,
+  warmer: Celsius,
+  weaker: Strength,
+  stronger: Strength,
+) {
+  require strut.compressed() <= length <= strut.extended(), cooler <= warmer, weaker <= stronger
+  claim strut.push(length, cooler, weaker) <= strut.push(length, warmer, stronger)
 }

@@ -9,6 +9,14 @@ test "the push follows the catalog, and the gas law" {
   expect strut.push(385_000, -5) == 365_887
 }
 
+test "a weak or strong strut is off by the same share all along its stroke" {
+  strut = example_struts()[0]
+  expect strut.push(385_000, 20, 85) == 340_000
+  expect strut.push(310_000, 20, 85) == 391_000
+  expect strut.push(235_000, 20, 125) == 650_000
+  expect strut.push(385_000, 65, 50) == 230_701
+}
+
 test "a spreadsheet's export is read, whatever its order of columns" {
   header =
     "\u{feff}price,name,friction_n,diameter_mm,compressed_n,extended_n,compressed_mm,extended_mm"

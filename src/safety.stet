@@ -1,5 +1,7 @@
 // The rules that a placement has to keep. A Design is a placement that keeps all of them.
 import ./balance { Placement }
+import ./builds { is_strength }
+import ./catalog { Strength }
 import ./geometry { Angle, micrometers_per_mm }
 import ./job { Job, is_checked }
 
@@ -45,10 +47,18 @@ spec fn never_enters_clear_space(job: Job, placement: Placement) -> Bool {
   }
 }
 
-// At every temperature, the hand has to lift the lowered ramp, with at least the job's margin.
+// At every temperature and strength, the hand has to lift the lowered ramp, with at least the job's
+// margin.
 spec fn never_rises_when_lowered(job: Job, placement: Placement) -> Bool {
-  every temperature in job.coldest_c..=job.hottest_c {
-    if balance.hand_forces(job, placement, job.lowered(), temperature) returns forces {
+  every temperature in job.coldest_c..=job.hottest_c, strength: Strength {
+    if is_strength(job, placement.strut, strength)
+        and balance.hand_forces(
+          job,
+          placement,
+          job.lowered(),
+          temperature,
+          strength,
+        ) returns forces {
       forces.motion() != :rises and forces.raising >= job.hold_down_n * 1000
     }
   }
@@ -57,8 +67,15 @@ spec fn never_rises_when_lowered(job: Job, placement: Placement) -> Bool {
 // That's still so once the hinge and the seals have worn until they have no friction. Whatever the
 // margin, there's at least 0.05 N·m to spare.
 spec fn is_held_down_without_friction(job: Job, placement: Placement) -> Bool {
-  every temperature in job.coldest_c..=job.hottest_c {
-    if balance.net_moment(job, placement, job.lowered(), temperature) returns moment {
+  every temperature in job.coldest_c..=job.hottest_c, strength: Strength {
+    if is_strength(job, placement.strut, strength)
+        and balance.net_moment(
+          job,
+          placement,
+          job.lowered(),
+          temperature,
+          strength,
+        ) returns moment {
       moment >= job.hold_down_n * 1000 * balance.handle_arm(job) and moment >= 50_000_000
     }
   }
@@ -128,26 +145,54 @@ fn is_out_of_clear_space(job: Job, placement: Placement) -> Bool {
   })
 }
 
-// Friction gets no credit here, since it fades with wear and vibration. The coldest day is checked
-// too, for a ramp that's held down by its struts and not by its weight.
 fn stays_down(job: Job, placement: Placement) -> Bool {
   require balance.reaches(job, placement, job.lowered())
   claim result == is_held_down_without_friction(job, placement)
   claim if result { never_rises_when_lowered(job, placement) }
 
-  needed = hold_down_moment(job)
-  hot = balance.net_moment(job, placement, job.lowered(), job.hottest_c)
-  cold = balance.net_moment(job, placement, job.lowered(), job.coldest_c)
+  least_holding_moment(job, placement) >= hold_down_moment(job)
+}
 
-  prove every temperature in job.coldest_c..=job.hottest_c {
-    if balance.net_moment(job, placement, job.lowered(), temperature) returns moment {
+// Returns what holds the lowered ramp down, at the temperature and strength that leave the least.
+//
+// Friction gets no credit here, since it fades with wear and vibration. The weakest push is checked
+// too, for a ramp that's held down by its struts and not by its weight.
+pub fn least_holding_moment(job: Job, placement: Placement) -> Int {
+  require balance.reaches(job, placement, job.lowered())
+  claim every temperature in job.coldest_c..=job.hottest_c, strength: Strength {
+    if is_strength(job, placement.strut, strength)
+        and balance.net_moment(
+          job,
+          placement,
+          job.lowered(),
+          temperature,
+          strength,
+        ) returns moment {
+      moment >= result
+    }
+  }
+
+  (weakest, strongest) = (builds.weakest(job, placement.strut), builds.strongest(placement.strut))
+  hot = balance.net_moment(job, placement, job.lowered(), job.hottest_c, strongest)
+  cold = balance.net_moment(job, placement, job.lowered(), job.coldest_c, weakest)
+
+  prove every temperature in job.coldest_c..=job.hottest_c, strength in weakest..=strongest {
+    if balance.net_moment(job, placement, job.lowered(), temperature, strength) returns moment {
       moment >= min(hot, cold)
     }
   } by {
-    balance.extremes_bound_the_moment(job, placement, job.lowered(), temperature)
+    balance.extremes_bound_the_moment(
+      job,
+      placement,
+      job.lowered(),
+      temperature,
+      strength,
+      weakest,
+      strongest,
+    )
   }
 
-  hot >= needed and cold >= needed
+  min(hot, cold)
 }
 
 // This is 0.05 N·m, which is more than rounding can add to the net moment of a real ramp.

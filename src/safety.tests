@@ -66,6 +66,14 @@ test "a ramp that stays down on a mild day is rejected if it would rise on a hot
   expect first_broken_rule(Job { ..job, hold_down_n: 29 }, placement) == :stays_down
 }
 
+// The struts' 144 N·m grows by 1.44 N·m with each percent, and the margin allows 166.133 N·m.
+test "the strongest strut that its tolerance allows has to leave the whole margin" {
+  job = Job { ..plain_job(), hold_down_n: 30, gas_loss_pct: each(0, 50) }
+  strut = plain_placement().strut
+  expect first_broken_rule(job, with_strut(Strut { ..strut, tolerance_pct: 15 })) is none
+  expect first_broken_rule(job, with_strut(Strut { ..strut, tolerance_pct: 16 })) == :stays_down
+}
+
 // The arm is 240.3593 mm, so the struts' 196.1332 N·m just beats the weight's 196.133 N·m.
 test "a ramp that would only just rise is rejected, even if the job asks for no margin" {
   placement = Placement {
@@ -99,6 +107,11 @@ test "a counterweighted ramp that its struts hold down is rejected if it would r
   placement = Placement { ..plain_placement(), van_hole: VanSpot { x: 0, y: 300 } }
   expect first_broken_rule(Job { ..job, coldest_c: 20 }, placement) is none
   expect first_broken_rule(job, placement) == :stays_down
+
+  // Losing gas does the same. The struts have 144 N·m, and the ramp needs 139.448 N·m of it.
+  mild = Job { ..job, coldest_c: 20 }
+  expect first_broken_rule(Job { ..mild, gas_loss_pct: 3 }, placement) is none
+  expect first_broken_rule(Job { ..mild, gas_loss_pct: 4 }, placement) == :stays_down
 }
 
 // Returns how many of the rules a placement gets past.

@@ -1,10 +1,10 @@
-// Finds the safe design with the least worst hand force, by branch and bound.
+// Finds the safe design whose worst build takes the least hand force, by branch and bound.
 import ./bounds { Bounds }
 import ./catalog { Strut }
 import ./job { Job }
 import ./safety { Design }
-import ./swing
 import ./walk { Walk }
+import ./worst
 
 // No safe design beats the one that's found by more than this many newtons.
 const tolerance = 0.1
@@ -24,7 +24,7 @@ pub fn best_design(job: Job, struts: [Strut]) -> Design? {
       var pairs = Walk(job, Bounds(job, strut))
       while pairs.next_pair(best_force - pass_tolerance) is some(pair) {
         design = safety.approve(job, pair.placement(strut)) catch _ { continue }
-        force = F64(swing.worst_force(design)) / 1000.0
+        force = F64(worst.force(design)) / 1000.0
         if force < best_force {
           best = design
           best_force = force

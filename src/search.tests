@@ -1,6 +1,7 @@
 import ./job { RampSpot, VanSpot }
 import ./samples { example_job, example_struts, plain_job, plain_placement }
 import ./scenes
+import ./swing
 import /test/support/scene { Scene }
 import /test/support/vans
 
@@ -52,6 +53,14 @@ test "the example needs under 48 N" {
   design = best_design(example_job(), example_struts()) else panic("the example has a design")
   expect design.placement.strut.name == "GS28-300-1400"
   expect 47_700 <= swing.worst_force(design) <= 47_877
+}
+
+test "a strut that's made more exactly beats one that's lighter only by its catalog" {
+  loose = Strut { ..plain_placement().strut, name: "loose", tolerance_pct: 10 }
+  tight = Strut { ..loose, name: "tight", friction_n: 30, tolerance_pct: 1 }
+  expect best_design(plain_job(), [loose, tight])?.placement.strut == tight
+  expect best_design(plain_job(), [Strut { ..loose, tolerance_pct: 1 }, tight]) is some(design)
+    and design.placement.strut.name == "loose"
 }
 
 test "a strut with less stroke than its two margins has no design" {

@@ -1,4 +1,4 @@
-// How a design behaves over the whole swing.
+// How a design behaves over the whole swing, with its marked holes and the catalog's push.
 import ./balance { HandForces, Motion }
 import ./geometry { Angle }
 import ./job { Celsius, is_checked }
@@ -18,7 +18,15 @@ pub fn worst_force_at(design: Design, angle: Angle) -> Int {
       needed.raising.abs() <= result and needed.lowering.abs() <= result
     }
   } by {
-    balance.extremes_bound_the_forces(design.job, design.placement, angle, temperature)
+    balance.extremes_bound_the_forces(
+      design.job,
+      design.placement,
+      angle,
+      temperature,
+      100,
+      100,
+      100,
+    )
   }
 
   claim any temperature in [design.job.coldest_c, design.job.hottest_c] {
@@ -31,7 +39,6 @@ pub fn worst_force_at(design: Design, angle: Angle) -> Int {
   max(cold.largest(), hot.largest())
 }
 
-// This is what the search makes small.
 pub fn worst_force(design: Design) -> Int {
   claim every angle: Angle {
     if is_checked(design.job, angle) and worst_force_at(design, angle) returns force {
