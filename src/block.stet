@@ -1,7 +1,7 @@
 // A block is a set of hole pairs: any hole in a rectangle on the van, with any in one on the ramp.
 import ./balance { Placement }
 import ./catalog { Strut }
-import ./job { Job, RampSpot, Span, VanSpot }
+import ./job { DrillTolerance, Job, RampSpot, Span, VanSpot, has_room }
 
 pub data Block { x: Span, y: Span, along: Span, above: Span }
 
@@ -12,17 +12,25 @@ pub spec fn Block.has(self, van: VanSpot, ramp: RampSpot) -> Bool {
     and @above.0 <= ramp.above <= @above.1
 }
 
-// Returns blocks that together hold every pair of holes that the job allows.
+// Returns blocks that together hold every pair of marks that the job allows.
 pub fn all_of(job: Job) -> List<Block> {
   claim every van: VanSpot, ramp: RampSpot {
-    if job.van_areas.any(area => area.has(van)) and job.ramp_areas.any(area => area.has(ramp)) {
+    if job.van_areas.any(area => area.holds(van, job.drill_tolerance_mm))
+        and job.ramp_areas.any(area => area.holds(ramp, job.drill_tolerance_mm)) {
       any block in result { block.has(van, ramp) }
     }
   }
 
-  job.van_areas.flat_map(van => {
-    job.ramp_areas.map(ramp => Block { x: van.x, y: van.y, along: ramp.along, above: ramp.above })
-  })
+  tolerance = job.drill_tolerance_mm
+  vans = job.van_areas.filter_map(area => inset(area.x, area.y, tolerance))
+  ramps = job.ramp_areas.filter_map(area => inset(area.along, area.above, tolerance))
+  vans.flat_map(((x, y)) => ramps.map(((along, above)) => Block { x, y, along, above }))
+}
+
+// Returns the part of an area in which a hole can be marked, if there's any.
+fn inset(across: Span, up: Span, tolerance: DrillTolerance) -> (Span, Span)? {
+  if not has_room(across, up, tolerance) { return none }
+  ((across.0 + tolerance, across.1 - tolerance), (up.0 + tolerance, up.1 - tolerance))
 }
 
 pub fn width(span: Span) -> Int { span.1 - span.0 }

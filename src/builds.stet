@@ -2,8 +2,10 @@
 //
 // A build is one landing of both holes, with one strength of push. All of a ramp's struts are off
 // alike.
+import ./balance { Placement }
 import ./catalog { Strength, Strut }
-import ./job { Job }
+import ./geometry { Millimeters }
+import ./job { Job, RampSpot, VanSpot }
 
 pub spec fn is_strength(job: Job, strut: Strut, strength: Int) -> Bool {
   tolerance = strut.tolerance_pct else 0
@@ -12,3 +14,33 @@ pub spec fn is_strength(job: Job, strut: Strut, strength: Int) -> Bool {
 
 pub fn weakest(job: Job, strut: Strut) -> Strength { 100 - strut.tolerance() - job.gas_loss_pct }
 pub fn strongest(strut: Strut) -> Strength { 100 + strut.tolerance() }
+
+// Says that each coordinate of each hole is within the drill's tolerance of its mark.
+pub spec fn is_landing(job: Job, marked: Placement, landing: Placement) -> Bool {
+  landing.strut == marked.strut
+    and (landing.van_hole.x - marked.van_hole.x).abs() <= job.drill_tolerance_mm
+    and (landing.van_hole.y - marked.van_hole.y).abs() <= job.drill_tolerance_mm
+    and (landing.ramp_hole.along - marked.ramp_hole.along).abs() <= job.drill_tolerance_mm
+    and (landing.ramp_hole.above - marked.ramp_hole.above).abs() <= job.drill_tolerance_mm
+}
+
+// The farthest landings alone wouldn't do. A strut can be shortest, or touch a small clear space,
+// at one that's between them.
+pub fn landings(job: Job, marked: Placement) -> List<Placement> {
+  claim every landing: Placement { result.has(landing) == is_landing(job, marked, landing) }
+
+  (van, ramp) = (marked.van_hole, marked.ramp_hole)
+  van_holes = near(job, van.x).flat_map(x => near(job, van.y).map(y => VanSpot { x, y }))
+  ramp_holes = near(job, ramp.along).flat_map(along => {
+    near(job, ramp.above).map(above => RampSpot { along, above })
+  })
+
+  van_holes.flat_map(van_hole => {
+    ramp_holes.map(ramp_hole => Placement { strut: marked.strut, van_hole, ramp_hole })
+  })
+}
+
+// Returns where one coordinate of a hole may land.
+fn near(job: Job, mark: Millimeters) -> List<Millimeters> {
+  List.filled_by(2 * job.drill_tolerance_mm + 1, i => mark - job.drill_tolerance_mm + i)
+}

@@ -96,12 +96,17 @@ pub fn Job.locate(self, spot: RampSpot, angle: Angle) -> Point {
   Point { x: @pivot().x + offset.x, y: @pivot().y + offset.y }
 }
 
-pub fn VanArea.has(self, spot: VanSpot) -> Bool {
-  @x.0 <= spot.x <= @x.1 and @y.0 <= spot.y <= @y.1
+// These return true if the area has every landing of a hole that's marked at `spot`.
+pub fn VanArea.holds(self, spot: VanSpot, tolerance: DrillTolerance) -> Bool {
+  covers(@x, spot.x, tolerance) and covers(@y, spot.y, tolerance)
 }
 
-pub fn RampArea.has(self, spot: RampSpot) -> Bool {
-  @along.0 <= spot.along <= @along.1 and @above.0 <= spot.above <= @above.1
+pub fn RampArea.holds(self, spot: RampSpot, tolerance: DrillTolerance) -> Bool {
+  covers(@along, spot.along, tolerance) and covers(@above, spot.above, tolerance)
+}
+
+fn covers(span: Span, mark: Millimeters, tolerance: DrillTolerance) -> Bool {
+  span.0 + tolerance <= mark <= span.1 - tolerance
 }
 
 pub fn VanArea.rectangle(self) -> Rectangle {

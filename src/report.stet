@@ -61,9 +61,10 @@ fn summary(design: Design) -> Text {
 
 fn drilling(design: Design) -> Text {
   (van, ramp) = (design.placement.van_hole, design.placement.ramp_hole)
-  van_area = design.job.van_areas.first_where(area => area.has(van))
+  tolerance = design.job.drill_tolerance_mm
+  van_area = design.job.van_areas.first_where(area => area.holds(van, tolerance))
     else panic("a design's holes are inside areas")
-  ramp_area = design.job.ramp_areas.first_where(area => area.has(ramp))
+  ramp_area = design.job.ramp_areas.first_where(area => area.holds(ramp, tolerance))
     else panic("a design's holes are inside areas")
   rows: List<List<Text>> = [
     ["Van", van_area.name, "x", "{van.x} mm", "y", "{van.y} mm"],

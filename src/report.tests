@@ -24,6 +24,16 @@ test "the figures are those worked out by hand" {
   ]
 }
 
+test "the area that's named is the first that has all of the hole's landings" {
+  var job = Job { ..plain_job(), drill_tolerance_mm: 2, stroke_margin_mm: 1 }
+  job.van_areas =
+    [1, 2, 3].map(edge => VanArea { name: "van{edge}", x: (-9, edge), y: (-310, -290) })
+  job.ramp_areas =
+    [1, 2, 3].map(edge => RampArea { name: "ramp{edge}", along: (390, 410), above: (-edge, 9) })
+  printed = drilling(safety.approve(job, plain_placement()))
+  expect printed.contains("van2") and printed.contains("ramp2")
+}
+
 // At 21° and 0 °C, the weight has 183.11 N·m, the struts 108.05 N·m and the seals 9.66 N·m.
 test "the summary compares the worst force with that of a ramp with no struts" {
   expect summary(plain_design()).lines()

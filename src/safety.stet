@@ -1,29 +1,33 @@
-// The rules that a placement has to keep. A Design is a placement that keeps all of them.
+// The rules that a placement has to keep. A Design is a placement that keeps them in every build.
 import ./balance { Placement }
-import ./builds { is_strength }
+import ./builds { is_landing, is_strength }
 import ./catalog { Strength }
 import ./geometry { Angle, micrometers_per_mm }
-import ./job { Job, is_checked }
+import ./job { Job, Span, is_checked }
 
 // They're checked in this order.
 pub type Rule = inside_areas | within_stroke | out_of_clear_space | stays_down
 
 // Only `approve` makes one of these, and only one of these can be printed.
 pub type Design { pub readonly job: Job, pub readonly placement: Placement }
-  claim has_holes_in_areas(@job, @placement)
-  claim never_reaches_its_ends(@job, @placement)
-  claim never_enters_clear_space(@job, @placement)
-  claim is_held_down_without_friction(@job, @placement)
-  claim never_rises_when_lowered(@job, @placement)
+  claim has_holes_in_areas(@job, @placement, @job.drill_tolerance_mm)
+  claim every landing: Placement {
+    if is_landing(@job, @placement, landing) { keeps_every_rule(@job, landing) }
+  }
 
-spec fn has_holes_in_areas(job: Job, placement: Placement) -> Bool {
+// Says that each hole is inside one area, and at least `spare` millimeters from its edges.
+spec fn has_holes_in_areas(job: Job, placement: Placement, spare: Int) -> Bool {
   (van, ramp) = (placement.van_hole, placement.ramp_hole)
   (any area in job.van_areas {
-    area.x.0 <= van.x <= area.x.1 and area.y.0 <= van.y <= area.y.1
+    is_inside(van.x, area.x, spare) and is_inside(van.y, area.y, spare)
   })
     and any area in job.ramp_areas {
-      area.along.0 <= ramp.along <= area.along.1 and area.above.0 <= ramp.above <= area.above.1
+      is_inside(ramp.along, area.along, spare) and is_inside(ramp.above, area.above, spare)
     }
+}
+
+spec fn is_inside(position: Int, span: Span, spare: Int) -> Bool {
+  span.0 <= position - spare and position + spare <= span.1
 }
 
 spec fn never_reaches_its_ends(job: Job, placement: Placement) -> Bool {
@@ -81,12 +85,18 @@ spec fn is_held_down_without_friction(job: Job, placement: Placement) -> Bool {
   }
 }
 
-spec fn is_safe(job: Job, placement: Placement) -> Bool {
-  has_holes_in_areas(job, placement)
-    and never_reaches_its_ends(job, placement)
-    and never_enters_clear_space(job, placement)
-    and is_held_down_without_friction(job, placement)
-    and never_rises_when_lowered(job, placement)
+spec fn keeps_every_rule(job: Job, landing: Placement) -> Bool {
+  has_holes_in_areas(job, landing, 0)
+    and never_reaches_its_ends(job, landing)
+    and never_enters_clear_space(job, landing)
+    and is_held_down_without_friction(job, landing)
+    and never_rises_when_lowered(job, landing)
+}
+
+spec fn is_safe(job: Job, marked: Placement) -> Bool {
+  has_holes_in_areas(job, marked, job.drill_tolerance_mm) and every landing: Placement {
+    if is_landing(job, marked, landing) { keeps_every_rule(job, landing) }
+  }
 }
 
 pub fn approve(job: Job, placement: Placement) -> Design {
@@ -97,34 +107,42 @@ pub fn approve(job: Job, placement: Placement) -> Design {
   Design { job, placement }
 }
 
-pub fn first_broken_rule(job: Job, placement: Placement) -> Rule? {
-  claim (result is none) == is_safe(job, placement)
+// Returns the first rule that any build breaks.
+pub fn first_broken_rule(job: Job, marked: Placement) -> Rule? {
+  claim (result is none) == is_safe(job, marked)
 
   // The reason that a strut has no design is worked out from this order.
-  claim if not has_holes_in_areas(job, placement) {
+  claim if not has_holes_in_areas(job, marked, job.drill_tolerance_mm) {
     result == :inside_areas
-  } else if not never_reaches_its_ends(job, placement) {
+  } else if any landing: Placement {
+    is_landing(job, marked, landing) and not never_reaches_its_ends(job, landing)
+  } {
     result == :within_stroke
-  } else if not never_enters_clear_space(job, placement) {
+  } else if any landing: Placement {
+    is_landing(job, marked, landing) and not never_enters_clear_space(job, landing)
+  } {
     result == :out_of_clear_space
-  } else if not is_held_down_without_friction(job, placement) {
+  } else if any landing: Placement {
+    is_landing(job, marked, landing) and not is_held_down_without_friction(job, landing)
+  } {
     result == :stays_down
   } else {
     result is none
   }
 
-  if not is_inside_areas(job, placement) { return :inside_areas }
-  if not is_within_stroke(job, placement) { return :within_stroke }
-  if not is_out_of_clear_space(job, placement) { return :out_of_clear_space }
-  if not stays_down(job, placement) { return :stays_down }
+  if not is_inside_areas(job, marked) { return :inside_areas }
+  landings = builds.landings(job, marked)
+  if not landings.all(landing => is_within_stroke(job, landing)) { return :within_stroke }
+  if not landings.all(landing => is_out_of_clear_space(job, landing)) { return :out_of_clear_space }
+  if not landings.all(landing => stays_down(job, landing)) { return :stays_down }
   none
 }
 
-fn is_inside_areas(job: Job, placement: Placement) -> Bool {
-  claim result == has_holes_in_areas(job, placement)
+fn is_inside_areas(job: Job, marked: Placement) -> Bool {
+  claim result == has_holes_in_areas(job, marked, job.drill_tolerance_mm)
 
-  job.van_areas.any(area => area.has(placement.van_hole))
-    and job.ramp_areas.any(area => area.has(placement.ramp_hole))
+  job.van_areas.any(area => area.holds(marked.van_hole, job.drill_tolerance_mm))
+    and job.ramp_areas.any(area => area.holds(marked.ramp_hole, job.drill_tolerance_mm))
 }
 
 fn is_within_stroke(job: Job, placement: Placement) -> Bool {

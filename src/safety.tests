@@ -1,5 +1,5 @@
 import ./catalog { Strut }
-import ./job { Kilograms, RampSpot, Span, VanArea, VanSpot }
+import ./job { Kilograms, RampArea, RampSpot, Span, VanArea, VanSpot }
 import ./samples { plain_job, plain_placement }
 import ./scenes
 import ./search
@@ -112,6 +112,64 @@ test "a counterweighted ramp that its struts hold down is rejected if it would r
   mild = Job { ..job, coldest_c: 20 }
   expect first_broken_rule(Job { ..mild, gas_loss_pct: 3 }, placement) is none
   expect first_broken_rule(Job { ..mild, gas_loss_pct: 4 }, placement) == :stays_down
+}
+
+fn with_drill_tolerance(job: Job, millimeters: Int) -> Job {
+  Job {
+    ..job,
+    drill_tolerance_mm: millimeters,
+    stroke_margin_mm: 1,
+    ramp_areas: [RampArea { name: "rail", along: (390, 410), above: (-5, 5) }],
+  }
+}
+
+test "all of a hole's landings have to be in one area" {
+  var job = with_drill_tolerance(plain_job(), 2)
+  job.van_areas[0].x = (-2, 2)
+  expect first_broken_rule(job, plain_placement()) is none
+
+  // Each landing is in one of these two.
+  job.van_areas = [
+    VanArea { ..job.van_areas[0], x: (-9, 1) },
+    VanArea { ..job.van_areas[0], x: (-1, 9) },
+  ]
+  expect first_broken_rule(job, plain_placement()) == :inside_areas
+
+  // The plain ramp hole is on its area's edge.
+  expect first_broken_rule(Job { ..plain_job(), drill_tolerance_mm: 1 }, plain_placement())
+    == :inside_areas
+}
+
+// With both holes 2 mm off, the strut is from 494.401 mm to 704.011 mm long.
+test "every landing has to leave the whole margin at each end of the stroke" {
+  job = with_drill_tolerance(plain_job(), 2)
+  strut = Strut { ..plain_placement().strut, compressed_mm: 493.4, extended_mm: 705.1 }
+  expect first_broken_rule(job, with_strut(strut)) is none
+  expect first_broken_rule(job, with_strut(Strut { ..strut, compressed_mm: 493.5 }))
+    == :within_stroke
+  expect first_broken_rule(job, with_strut(Strut { ..strut, extended_mm: 705 })) == :within_stroke
+}
+
+// At the hinge's height, the farthest landings put the stowed strut 0.7 mm or 5 mm from the pin.
+test "a clear space that's between the farthest landings is kept clear too" {
+  pin = VanArea { name: "pin", x: (0, 0), y: (0, 0) }
+  job = Job { ..with_drill_tolerance(plain_job(), 5), lowered_deg: 89.9, clear_space: [pin] }
+  wire = with_strut(Strut { ..plain_placement().strut, extended_mm: 800, diameter_mm: 0.1 })
+  farthest = Placement {
+    ..wire,
+    van_hole: VanSpot { x: each(-5, 5), y: each(-305, -295) },
+    ramp_hole: RampSpot { along: each(395, 405), above: each(-5, 5) },
+  }
+
+  expect is_out_of_clear_space(job, farthest)
+  expect first_broken_rule(job, wire) == :out_of_clear_space
+}
+
+// The arm grows from 240 mm to 242.8 mm, which leaves 50.45 N of the 52.13 N.
+test "every landing has to leave the lowered ramp held down" {
+  job = with_drill_tolerance(plain_job(), 2)
+  expect first_broken_rule(Job { ..job, hold_down_n: 50 }, plain_placement()) is none
+  expect first_broken_rule(Job { ..job, hold_down_n: 51 }, plain_placement()) == :stays_down
 }
 
 // Returns how many of the rules a placement gets past.
