@@ -28,6 +28,12 @@ data Interval { low: F64, high: F64 }
 // `most_lift` limits it where the ramp has to stay down.
 data Pose { cos: F64, sin: F64, weight_moment: F64, most_lift: F64 }
 
+// How far each hole lands from its mark.
+data Drift { van: Vector, ramp: Vector }
+
+// A design has to do well in every trial, so any one of them gives a bound.
+data Trial { pose: Pose, drift: Drift }
+
 // A clear space, grown by the strut's radius.
 data Space { center: Vector, half_size: Vector }
 
@@ -44,8 +50,8 @@ data Holes {
 // All that the bounds need to know about one strut on one ramp.
 pub type Bounds {
   hinge: Vector,
-  watched: List<Pose>,  // A few angles rule out most blocks, so the rest wait until they're needed.
-  unwatched: List<Pose>,
+  watched: List<Trial>,  // A few rule out most blocks, so the rest wait until they're needed.
+  unwatched: List<Trial>,
   spaces: List<Space>,
   lengths: Interval,  // This leaves out the margins.
   // The weakest and strongest push on any day, as a multiple of the rated one.
@@ -84,8 +90,8 @@ pub fn Bounds.new(job: Job, strut: Strut) -> Bounds {
 
   Bounds {
     hinge,
-    watched: [pose(job, job.lowered(), push_scale), pose(job, job.stowed(), push_scale)],
-    unwatched: job.checked_angles().map(angle => pose(job, angle, push_scale)),
+    watched: trials(job, [job.lowered(), job.stowed()], push_scale),
+    unwatched: trials(job, job.checked_angles(), push_scale),
     spaces: job.clear_space.map(space => Space {
       center: Vector { x: middle(space.x) - hinge.x, y: middle(space.y) - hinge.y },
       half_size: Vector { x: half_width(space.x) + radius, y: half_width(space.y) + radius },
@@ -102,6 +108,16 @@ pub fn Bounds.new(job: Job, strut: Strut) -> Bounds {
     hinge_friction: newton_millimeters(balance.hinge_friction(job)),
     handle_arm: millimeters(balance.handle_arm(job)),
   }
+}
+
+// The farthest landings are nearly always the worst, so they're the only ones that are tried.
+fn trials(job: Job, angles: [Angle], push_scale: Interval) -> List<Trial> {
+  (mark, reach) = (Vector { x: 0.0, y: 0.0 }, F64(job.drill_tolerance_mm))
+  var shifts = copy corners(mark, Vector { x: reach, y: reach })[..]
+  shifts.dedup()
+  drifts = shifts.flat_map(van => shifts.map(ramp => Drift { van, ramp }))
+  poses = angles.map(angle => pose(job, angle, push_scale))
+  drifts.flat_map(drift => poses.map(pose => Trial { pose, drift }))
 }
 
 fn pose(job: Job, angle: Angle, push_scale: Interval) -> Pose {
@@ -128,11 +144,12 @@ pub fn Bounds.without_hold_down(self) -> Bounds {
   Bounds { ..self, watched: any_lift(@watched), unwatched: any_lift(@unwatched) }
 }
 
-fn any_lift(poses: [Pose]) -> List<Pose> {
-  poses.map(pose => Pose { ..pose, most_lift: F64.infinity() })
+fn any_lift(trials: [Trial]) -> List<Trial> {
+  trials.map(trial => Trial { ..trial, pose: Pose { ..trial.pose, most_lift: F64.infinity() } })
 }
 
 fn Vector.size(self) -> F64 { @dot(self).sqrt() }
+fn Vector.plus(self, other: Vector) -> Vector { Vector { x: @x + other.x, y: @y + other.y } }
 fn Vector.minus(self, other: Vector) -> Vector { Vector { x: @x - other.x, y: @y - other.y } }
 fn Vector.dot(self, other: Vector) -> F64 { @x * other.x + @y * other.y }
 fn Vector.cross(self, other: Vector) -> F64 { @x * other.y - @y * other.x }
@@ -154,6 +171,10 @@ fn Bounds.holes(self, block: Block) -> Holes {
   }
 }
 
+fn Holes.moved(self, drift: Drift) -> Holes {
+  Holes { ..self, van: @van.plus(drift.van), ramp: @ramp.plus(drift.ramp) }
+}
+
 // These are the farthest that each hole could be from the hinge.
 fn Holes.van_reach(self) -> F64 { @van.size() + @van_radius }
 fn Holes.ramp_reach(self) -> F64 { @ramp.size() + @ramp_radius }
@@ -172,25 +193,26 @@ pub fn Bounds.least_force(self, block: Block, limit: F64) -> F64? {
 
   holes = @holes(block)
   var least = 0.0
-  for pose in @watched {
-    least = max(least, @least_force_at(holes, pose))
+  for trial in @watched {
+    least = max(least, @least_force_in(holes, trial))
     if least >= limit { return none }
   }
 
   least
 }
 
-// If some angle rules the block out, starts to watch it and returns true.
+// If some trial rules the block out, starts to watch it and returns true.
 pub fn Bounds.learn_to_skip(edit self, block: Block, limit: F64) -> Bool {
   holes = @holes(block)
-  worst = @unwatched.find_max_by(pose => @least_force_at(holes, pose)) else return false
-  if @least_force_at(holes, @unwatched[worst]) < limit { return false }
+  worst = @unwatched.find_max_by(trial => @least_force_in(holes, trial)) else return false
+  if @least_force_in(holes, @unwatched[worst]) < limit { return false }
   @watched.push(@unwatched.swap_remove(worst))
   true
 }
 
-// This is infinite if every pair of holes breaks a rule in this pose.
-fn Bounds.least_force_at(self, holes: Holes, pose: Pose) -> F64 {
+// This is infinite if every pair of holes breaks a rule in this trial.
+fn Bounds.least_force_in(self, marks: Holes, trial: Trial) -> F64 {
+  (holes, pose) = (marks.moved(trial.drift), trial.pose)
   ramp = holes.ramp.turned(pose)
   length = ramp.minus(holes.van).size()
   play = holes.van_radius + holes.ramp_radius

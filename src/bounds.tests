@@ -15,7 +15,8 @@ fn watchful(job: Job, strut: Strut) -> Bounds {
 }
 
 test "no safe design is lighter than the bound of a block that holds it" (seed: u32) {
-  scene = scenes.small(seed)
+  set_time_limit(120s)
+  scene = each(scenes.small(seed), scenes.with_tolerances(seed))
   (van, ramp) = (scene.job.van_areas[0], scene.job.ramp_areas[0])
   strut = scene.struts[0]
   lightest = scenes.safe_forces(scene.job, strut, van, ramp).min() else return

@@ -22,7 +22,7 @@ test "each strut gets its own reason" {
 
 test "the obstacle is the last rule that any pair of holes gets as far as" (seed: u32) {
   set_time_limit(120s)
-  scene = scenes.small(seed)
+  scene = each(scenes.small(seed), scenes.with_tolerances(seed))
   (job, strut) = (scene.job, scene.struts[0])
   placements = scenes.all_placements(job, strut)
   broken = placements.filter_map(placement => safety.first_broken_rule(job, placement))

@@ -150,7 +150,7 @@ test "every landing has to leave the whole margin at each end of the stroke" {
   expect first_broken_rule(job, with_strut(Strut { ..strut, extended_mm: 705 })) == :within_stroke
 }
 
-// At the hinge's height, the farthest landings put the stowed strut 0.7 mm or 5 mm from the pin.
+// The farthest landings put the stowed strut about 0.7 mm or 5 mm to one side of the pin.
 test "a clear space that's between the farthest landings is kept clear too" {
   pin = VanArea { name: "pin", x: (0, 0), y: (0, 0) }
   job = Job { ..with_drill_tolerance(plain_job(), 5), lowered_deg: 89.9, clear_space: [pin] }

@@ -7,14 +7,38 @@ import ./catalog { Diameter, Length, Strut }
 import ./job { Degrees, Job, Kilograms, NewtonMeters, RampArea, RampSpot, Span, VanArea, VanSpot }
 import ./samples { plain_job, plain_placement }
 import ./safety
-import ./swing
+import ./worst
 import /test/support/scene { Scene }
 
 fn between(edit rng: Rng, low: Int, high: Int) -> Int { low + rng.below(high - low + 1) }
 fn around(edit rng: Rng, middle: Int) -> Span { (middle - rng.below(3), middle + rng.below(3)) }
 
+data Tolerances { drill: Int = 0, gas_loss: Int = 0, struts: (Int, Int) = (0, 0) }
+
 pub fn small(seed: u32) -> Scene {
   var rng = random.new(u64(seed))
+  draw(edit rng, Tolerances {})
+}
+
+pub fn with_tolerances(seed: u32) -> Scene {
+  var rng = random.new(u64(seed))
+  tolerances = Tolerances {
+    drill: rng.choice([0, 1, 1, 2]) else panic("there are four"),
+    gas_loss: rng.below(51),
+    struts: (rng.below(26), rng.below(26)),
+  }
+
+  draw(edit rng, tolerances)
+}
+
+// Many landings get a short swing, so that trying them all stays quick.
+table widest_swing(drill_tolerance: Int) -> Int {
+  0    => 1300
+  1    => 150
+  else => 15
+}
+
+fn draw(edit rng: Rng, tolerances: Tolerances) -> Scene {
   reach = rng.choice([5, 60, 400]) else panic("there are three")
   hinge = VanSpot { x: between(edit rng, -50, 50), y: between(edit rng, 0, 500) }
   van_hole = VanSpot {
@@ -37,7 +61,7 @@ pub fn small(seed: u32) -> Scene {
     center_of_mass: RampSpot { along: between(edit rng, -50, 900), above: rng.below(100) },
     handle: RampSpot { along: between(edit rng, 600, 1600), above: between(edit rng, -300, 300) },
     lowered_deg: Degrees.units(lowered),
-    stowed_deg: Degrees.units(lowered + between(edit rng, 1, 1300)),
+    stowed_deg: Degrees.units(lowered + between(edit rng, 1, widest_swing(tolerances.drill))),
     coldest_c: coldest,
     hottest_c: coldest + rng.below(70),
     strut_count: between(edit rng, 1, 3),
@@ -53,14 +77,34 @@ pub fn small(seed: u32) -> Scene {
     job.ramp_areas.push(ramp_area(edit rng, beside))
   }
 
+  job = with_room(Job { ..job, gas_loss_pct: tolerances.gas_loss }, tolerances.drill)
   var middle = Placement { ..plain_placement(), van_hole, ramp_hole }
   if rng.below(2) == 0 {
     middle.strut.diameter_mm = Diameter.units(between(edit rng, 1, 400))
   }
 
   for _ in 0..rng.below(4) { job.clear_space.push(space_near(edit rng, job, middle)) }
-  struts: List<Strut> = [strut_for(edit rng, job, middle), strut_for(edit rng, job, middle)]
+  struts: List<Strut> = [
+    strut_for(edit rng, job, middle, tolerances.struts.0),
+    strut_for(edit rng, job, middle, tolerances.struts.1),
+  ]
+
   Scene(job, struts)
+}
+
+fn grown(span: Span, amount: Int) -> Span { (span.0 - amount, span.1 + amount) }
+
+// Gives the job a drill tolerance, and grows its areas so that they allow the same marks.
+fn with_room(take job: Job, drill: Int) -> Job {
+  van_areas = job.van_areas.map(area => {
+    VanArea { ..area, x: grown(area.x, drill), y: grown(area.y, drill) }
+  })
+
+  ramp_areas = job.ramp_areas.map(area => {
+    RampArea { ..area, along: grown(area.along, drill), above: grown(area.above, drill) }
+  })
+
+  Job { ..job, van_areas, ramp_areas, drill_tolerance_mm: drill }
 }
 
 fn van_area(edit rng: Rng, near: VanSpot) -> VanArea {
@@ -92,7 +136,7 @@ fn space_near(edit rng: Rng, job: Job, middle: Placement) -> VanArea {
     space = shifted(space, direction, 1)
   }
 
-  shifted(space, direction, between(edit rng, -3, 3))
+  shifted(space, direction, job.drill_tolerance_mm + between(edit rng, -3, 3))
 }
 
 fn shifted(space: VanArea, direction: (Int, Int), steps: Int) -> VanArea {
@@ -100,9 +144,9 @@ fn shifted(space: VanArea, direction: (Int, Int), steps: Int) -> VanArea {
   VanArea { ..space, x: (space.x.0 + x, space.x.1 + x), y: (space.y.0 + y, space.y.1 + y) }
 }
 
-fn strut_for(edit rng: Rng, job: Job, middle: Placement) -> Strut {
+fn strut_for(edit rng: Rng, job: Job, middle: Placement, tolerance: Int) -> Strut {
   lengths = job.checked_angles().map(angle => middle.axis(job, angle).length() / 100)
-  margin = job.stroke_margin_mm * 10
+  margin = job.stroke_margin_mm * 10 + job.drill_tolerance_mm * 25
   compressed = max((lengths.min() else 0) - margin - between(edit rng, -10, 40), 10)
   extended = max((lengths.max() else 0) + margin + between(edit rng, -10, 40), compressed + 1)
 
@@ -111,7 +155,10 @@ fn strut_for(edit rng: Rng, job: Job, middle: Placement) -> Strut {
   arm = if axis.length() > 0 { axis.lever_arm(job.pivot()) } else { 0 }
   spare = balance.weight_moment(job, job.lowered()) - safety.hold_down_moment(job)
   push = if arm > 0 and rng.below(3) > 0 {
-    (spare / arm / job.strut_count * 293 / (273 + job.hottest_c) / 1000).clamp(1, 50_000)
+    (spare / arm / job.strut_count * 293 / (273 + job.hottest_c) / (1000 + 10 * tolerance)).clamp(
+      1,
+      50_000,
+    )
   } else {
     between(edit rng, 1, 1500)
   }
@@ -124,6 +171,7 @@ fn strut_for(edit rng: Rng, job: Job, middle: Placement) -> Strut {
     compressed_n: push,
     diameter_mm: middle.strut.diameter_mm,
     friction_n: rng.below(60),
+    tolerance_pct: tolerance,
   }
 }
 
@@ -147,7 +195,7 @@ pub fn placements(strut: Strut, van: VanArea, ramp: RampArea) -> List<Placement>
 pub fn safe_forces(job: Job, strut: Strut, van: VanArea, ramp: RampArea) -> List<Int> {
   placements(strut, van, ramp).filter_map(placement => {
     design = safety.approve(job, placement) catch _ { return none }
-    swing.worst_force(design)
+    worst.force(design)
   })
 }
 

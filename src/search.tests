@@ -17,8 +17,7 @@ fn lightest_by_brute_force(scene: Scene) -> Int? {
 }
 
 // Returns true if the scene has a safe design.
-fn check_against_brute_force(seed: u32) -> Bool {
-  scene = scenes.small(seed)
+fn check_against_brute_force(scene: Scene) -> Bool {
   found = best_design(scene.job, scene.struts)
   lightest = lightest_by_brute_force(scene) else {
     expect found is none
@@ -28,7 +27,7 @@ fn check_against_brute_force(seed: u32) -> Bool {
   expect found is some(design)
     and design.job == scene.job
     and scene.struts.has(design.placement.strut)
-    and lightest <= swing.worst_force(design) <= lightest + 100
+    and lightest <= worst.force(design) <= lightest + 100
   true
 }
 
@@ -36,14 +35,21 @@ test "the search is within 0.1 N of trying every pair, and finds none only if th
   seed: u32,
 ) {
   set_time_limit(120s)
-  _ = check_against_brute_force(seed)
+  _ = check_against_brute_force(scenes.small(seed))
+}
+
+test "with tolerances, it's as near to trying every build of every pair" (seed: u32) {
+  set_time_limit(120s)
+  _ = check_against_brute_force(scenes.with_tolerances(seed))
 }
 
 test "the random scenes include plenty with a design, and plenty without" {
   set_time_limit(120s)
+  has_tolerances = each(false, true)
   var solved = 0
   for seed in 0..60 {
-    if check_against_brute_force(u32(seed)) { solved += 1 }
+    scene = if has_tolerances { scenes.with_tolerances(u32(seed)) } else { scenes.small(u32(seed)) }
+    if check_against_brute_force(scene) { solved += 1 }
   }
 
   expect 15 <= solved <= 54

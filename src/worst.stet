@@ -1,15 +1,21 @@
 // The worst that any build of a design does, at any of the job's temperatures.
-import ./balance
+import ./balance { HandForces }
 import ./builds
 import ./geometry { Angle }
 import ./safety { Design }
 
+// Returns each landing's forces with the weakest push, and with the strongest.
+fn extreme_forces(design: Design, angle: Angle) -> List<HandForces> {
+  (job, marked) = (design.job, design.placement)
+  (weakest, strongest) = (builds.weakest(job, marked.strut), builds.strongest(marked.strut))
+  landings = builds.landings(job, marked)
+  landings.map(landing => balance.hand_forces(job, landing, angle, job.coldest_c, weakest))
+    + landings.map(landing => balance.hand_forces(job, landing, angle, job.hottest_c, strongest))
+}
+
 fn force_at(design: Design, angle: Angle) -> Int {
-  (job, placement) = (design.job, design.placement)
-  (weakest, strongest) = (builds.weakest(job, placement.strut), builds.strongest(placement.strut))
-  cold = balance.hand_forces(job, placement, angle, job.coldest_c, weakest)
-  hot = balance.hand_forces(job, placement, angle, job.hottest_c, strongest)
-  max(cold.largest(), hot.largest())
+  extreme_forces(design, angle).map(forces => forces.largest()).max()
+    else panic("a hole can land on its mark")
 }
 
 // This is what the search makes small.
