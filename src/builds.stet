@@ -7,6 +7,10 @@ import ./catalog { Strength, Strut }
 import ./geometry { Millimeters }
 import ./job { Job, RampSpot, VanSpot }
 
+pub fn can_differ(job: Job, strut: Strut) -> Bool {
+  job.drill_tolerance_mm > 0 or job.gas_loss_pct > 0 or strut.tolerance() > 0
+}
+
 pub spec fn is_strength(job: Job, strut: Strut, strength: Int) -> Bool {
   tolerance = strut.tolerance_pct else 0
   100 - tolerance - job.gas_loss_pct <= strength <= 100 + tolerance

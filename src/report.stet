@@ -2,26 +2,26 @@
 import printf
 import unicode
 import ./balance { Motion }
+import ./builds
 import ./chart { Sample }
 import ./figures { celsius, degrees, hand_force }
 import ./geometry { Angle }
 import ./job { Celsius, is_checked }
 import ./safety { Design }
 import ./swing { Stretch }
+import ./worst { Handling }
 
 // The degrees between the rows of the force table.
 pub type Step = Int where 1 <= it <= 90
 
 pub fn text(design: Design, step: Step) -> Text {
-  parts: List<Text> = [
-    summary(design),
-    drilling(design),
-    margins(design),
-    self_motion(design),
-    force_curves(design),
-    force_table(design, step),
-  ]
+  handling = worst.handling(design)
+  var parts: List<Text> = [summary(design, handling), drilling(design), margins(design)]
+  if builds.can_differ(design.job, design.placement.strut) {
+    parts.push(tolerances(design, handling))
+  }
 
+  parts += [self_motion(design), force_curves(design), force_table(design, step)]
   parts.join("\n")
 }
 
@@ -41,19 +41,29 @@ fn hardest_angle(design: Design) -> Angle {
     else panic("both ends of the swing are checked")
 }
 
-fn summary(design: Design) -> Text {
+fn summary(design: Design, handling: Handling) -> Text {
   job = design.job
-  worst = swing.worst_force(design)
+  as_marked = swing.worst_force(design)
   unaided = job.checked_angles().map(angle => balance.unaided_forces(job, angle).largest()).max()
     else panic("both ends of the swing are checked")
   var lines: List<Text> = [
     "Fit {job.strut_count} × {printf.replace_control_chars(design.placement.strut.name)}.",
-    "The worst hand force is {hand_force(worst)} N, at {degrees(hardest_angle(design))}."
+    "The worst hand force is {hand_force(as_marked)} N, at {degrees(hardest_angle(design))}."
       + " Without struts it's {hand_force(unaided)} N.",
   ]
 
-  if worst >= unaided {
+  has_tolerances = builds.can_differ(job, design.placement.strut)
+  if has_tolerances {
+    (force, angle) = (hand_force(handling.force), degrees(handling.hardest_angle))
+    lines.push("Within the tolerances it can reach {force} N, at {angle}.")
+  }
+
+  if handling.force >= unaided {
     lines.push("Warning: the ramp is no lighter with these struts.")
+  }
+
+  if has_tolerances and handling.falls_up_to == job.stowed() {
+    lines.push("Warning: the stowed ramp can fall by itself.")
   }
 
   lines.join("\n") + "\n"
@@ -92,6 +102,25 @@ fn margins(design: Design) -> Text {
   ]
 
   section("Margins", lines.join("\n"))
+}
+
+fn tolerances(design: Design, handling: Handling) -> Text {
+  (job, strut) = (design.job, design.placement.strut)
+  least = worst.margins(design)
+  holding = figures.spare_force(least.holding_moment / balance.handle_arm(job))
+  lines: List<Text> = [
+    "Each hole may be {job.drill_tolerance_mm} mm off, and the push from"
+      + " {builds.weakest(job, strut)}% to {builds.strongest(strut)}% of the catalog's.",
+    "Each strut stops at least {figures.length(least.to_bottom)} mm from bottoming out,"
+      + " and {figures.length(least.to_full)} mm from full extension.",
+    "Without friction, the lowered ramp is held down by at least {holding} N.",
+    handling.rises_from.map(angle => "It can rise by itself from {degrees(angle)}.")
+      else "It never rises by itself.",
+    handling.falls_up_to.map(angle => "It can fall by itself up to {degrees(angle)}.")
+      else "It never falls by itself.",
+  ]
+
+  section("Within the tolerances", lines.join("\n"))
 }
 
 fn self_motion(design: Design) -> Text {

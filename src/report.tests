@@ -34,16 +34,72 @@ test "the area that's named is the first that has all of the hole's landings" {
   expect printed.contains("van2") and printed.contains("ramp2")
 }
 
+fn summary_of(job: Job, placement: Placement) -> Text {
+  design = safety.approve(job, placement)
+  summary(design, worst.handling(design))
+}
+
 // At 21° and 0 °C, the weight has 183.11 N·m, the struts 108.05 N·m and the seals 9.66 N·m.
 test "the summary compares the worst force with that of a ramp with no struts" {
-  expect summary(plain_design()).lines()
+  expect summary_of(plain_job(), plain_placement()).lines()
     == ["Fit 2 × plain.", "The worst hand force is 84.8 N, at 21°. Without struts it's 196.2 N."]
 }
 
 test "a design that doesn't help gets a warning" {
   var placement = plain_placement()
   placement.strut.friction_n = 400
-  expect summary(safety.approve(plain_job(), placement)).contains("Warning: the ramp is no lighter")
+  expect summary_of(plain_job(), placement).contains("Warning: the ramp is no lighter")
+}
+
+// With half of their gas gone, the struts have 67.088 N·m at 0 °C. Their seals take 96 N·m.
+test "both warnings go by the worst build" {
+  var placement = plain_placement()
+  placement.strut.friction_n = 200
+  job = Job { ..plain_job(), stowed_deg: 1 }
+  expect summary_of(job, placement).lines().size == 2
+  expect summary_of(Job { ..job, gas_loss_pct: 50 }, placement).lines()[2..] == [
+    "Within the tolerances it can reach 225.1 N, at 0°.",
+    "Warning: the ramp is no lighter with these struts.",
+    "Warning: the stowed ramp can fall by itself.",
+  ]
+}
+
+test "a falling stowed ramp gets a warning only where there are tolerances" {
+  job = Job { ..plain_job(), stowed_deg: 80 }
+  expect summary_of(job, plain_placement()).lines().size == 2
+  expect summary_of(Job { ..job, gas_loss_pct: 1 }, plain_placement())
+    .contains("can fall by itself")
+}
+
+// The struts push through the hinge, and the weight's arm changes by less than a micrometer.
+test "a ramp that's as hard at every angle names the lowest, and never moves by itself" {
+  job = Job {
+    ..plain_job(),
+    mass_kg: 200,
+    center_of_mass: RampSpot { along: 100, above: 0 },
+    lowered_deg: -0.1,
+    stowed_deg: 0.1,
+    van_areas: [VanArea { name: "hinge", x: (0, 0), y: (0, 0) }],
+    hinge_friction_nm: 200,
+    gas_loss_pct: 10,
+  }
+
+  var placement = Placement { ..plain_placement(), van_hole: job.hinge }
+  placement.strut.compressed_mm = 300
+  placement.strut.tolerance_pct = 5
+  design = safety.approve(job, placement)
+  expect summary_of(job, placement).lines()[2]
+    == "Within the tolerances it can reach 396.2 N, at -0.1°."
+
+  // Off level, the strut's 400 mm is rounded down by a micrometer.
+  expect tolerances(design, worst.handling(design)).lines() == [
+    "Within the tolerances",
+    "  Each hole may be 0 mm off, and the push from 85% to 105% of the catalog's.",
+    "  Each strut stops at least 99.9 mm from bottoming out, and 310.0 mm from full extension.",
+    "  Without friction, the lowered ramp is held down by at least 196.1 N.",
+    "  It never rises by itself.",
+    "  It never falls by itself.",
+  ]
 }
 
 test "a name can't forge a line of the report" {

@@ -195,7 +195,7 @@ pub fn placements(strut: Strut, van: VanArea, ramp: RampArea) -> List<Placement>
 pub fn safe_forces(job: Job, strut: Strut, van: VanArea, ramp: RampArea) -> List<Int> {
   placements(strut, van, ramp).filter_map(placement => {
     design = safety.approve(job, placement) catch _ { return none }
-    worst.force(design)
+    worst.handling(design).force
   })
 }
 

@@ -24,7 +24,7 @@ pub fn best_design(job: Job, struts: [Strut]) -> Design? {
       var pairs = Walk(job, Bounds(job, strut))
       while pairs.next_pair(best_force - pass_tolerance) is some(pair) {
         design = safety.approve(job, pair.placement(strut)) catch _ { continue }
-        force = F64(worst.force(design)) / 1000.0
+        force = F64(worst.handling(design).force) / 1000.0
         if force < best_force {
           best = design
           best_force = force

@@ -27,7 +27,7 @@ fn check_against_brute_force(scene: Scene) -> Bool {
   expect found is some(design)
     and design.job == scene.job
     and scene.struts.has(design.placement.strut)
-    and lightest <= worst.force(design) <= lightest + 100
+    and lightest <= worst.handling(design).force <= lightest + 100
   true
 }
 
