@@ -1,6 +1,8 @@
 // These tests run the real main on a simulated machine.
+import json
 import tasks
 import server/scenarios { CommandResult, run_command }
+import ./job { Job, RampArea, Span, VanArea }
 import ./samples { catalog_csv, example_job, example_struts, job_json }
 import ./scenes
 import /test/support/printout { Printout }
@@ -72,6 +74,128 @@ test "a catalog that gives two different struts one name is refused" with scenar
     expect run_command("job.json struts.csv")
       == refusal("struts.csv: two different struts are named GS28-300-1400")
   })
+}
+
+// Returns the example, with just one area on the van and one on the ramp.
+fn narrowed(x: Span, y: Span, along: Span, above: Span) -> Job {
+  Job {
+    ..example_job(),
+    van_areas: [VanArea { name: "sill bracket", x, y }],
+    ramp_areas: [RampArea { name: "side rail", along, above }],
+  }
+}
+
+const columns = "name,extended_mm,compressed_mm,extended_n,compressed_n,diameter_mm,friction_n"
+
+fn check_run(ramp: Job, catalog_lines: [Str], expected: CommandResult) {
+  with_files(json.encode(ramp), catalog_lines.join("\n"), () => {
+    expect run_command("--step 45 job.json struts.csv") == expected
+  })
+}
+
+const drill_report: Str = embed "golden/drill.txt"
+const tight_strut_report: Str = embed "golden/tight_strut.txt"
+const gas_loss_report: Str = embed "golden/gas_loss.txt"
+const all_tolerances_report: Str = embed "golden/all_tolerances.txt"
+const exact_strut_report: Str = embed "golden/exact_strut.txt"
+
+test "a wandering drill moves the marks to where every landing is safe" with scenarios {
+  ramp = Job { ..narrowed((13, 15), (333, 339), (450, 452), (18, 20)), drill_tolerance_mm: 1 }
+  struts = [columns, "GS28-300-1400,710,410,1400,2000,28,80"]
+  check_run(ramp, struts, CommandResult { stdout: drill_report })
+}
+
+test "the strut with the lightest worst build is chosen" with scenarios {
+  check_run(
+    narrowed((14, 14), (334, 340), (452, 452), (17, 17)),
+    [
+      "{columns},tolerance_pct",
+      "Loose,710,410,1400,2000,28,80,10",
+      "Tight,710,410,1400,2000,28,100,3",
+      "Weak,710,410,1100,1570,28,80,",
+    ],
+    CommandResult { stdout: tight_strut_report },
+  )
+}
+
+test "lost gas makes the ramp heavier, and a stowed ramp that can fall gets a warning"
+    with scenarios {
+  ramp = Job {
+    ..narrowed((14, 14), (333, 336), (451, 451), (19, 19)),
+    lowered_deg: 4,
+    stowed_deg: 62.5,
+    gas_loss_pct: 20,
+  }
+
+  struts = [columns, "GS22-300-1000,695,395,1000,1350,22,60"]
+  check_run(ramp, struts, CommandResult { stdout: gas_loss_report })
+}
+
+test "an area and a strut that suit only the marks are passed over" with scenarios {
+  var ramp = Job {
+    ..narrowed((56, 60), (274, 284), (366, 370), (1, 5)),
+    hinge_friction_nm: 2.3,
+    drill_tolerance_mm: 2,
+    gas_loss_pct: 10,
+  }
+
+  ramp.van_areas.insert(0, VanArea { name: "tab", x: (57, 59), y: (270, 284) })
+  check_run(
+    ramp,
+    [
+      "{columns},tolerance_pct",
+      "GS18-200-600,485,285,600,780,18,40,5",
+      "GS18-220-600,505,285,600,780,18,40,5",
+    ],
+    CommandResult { stdout: all_tolerances_report },
+  )
+}
+
+test "a strut fits only where every build of it does" with scenarios {
+  ramp = Job { ..narrowed((12, 16), (332, 336), (449, 453), (17, 21)), drill_tolerance_mm: 2 }
+  struts = [
+    columns,
+    "Long,710,420,1000,1400,28,80",
+    "Thick,710,410,1000,1400,80,80",
+    "Strong,710,410,1400,2000,28,80",
+  ]
+  check_run(ramp, struts, CommandResult {
+    exit_code: 1,
+    stdout: "Long    bottoms out or overextends, wherever it's mounted\n"
+      + "Thick   enters the clear space, wherever its stroke fits\n"
+      + "Strong  doesn't leave the lowered ramp held down, wherever it fits\n",
+    stderr: "ramp-struts: there's no safe design\n",
+  })
+}
+
+test "the tolerance of a strut that isn't chosen leaves the report as it was" with scenarios {
+  check_run(
+    narrowed((14, 14), (333, 336), (451, 451), (19, 19)),
+    [
+      "{columns},tolerance_pct",
+      "GS22-300-1000,695,395,1000,1350,22,60,5",
+      "GS28-300-1400,710,410,1400,2000,28,80,",
+    ],
+    CommandResult { stdout: exact_strut_report },
+  )
+}
+
+test "two areas that are each too small for the drill don't add up to one" with scenarios {
+  var ramp = narrowed((10, 13), (330, 340), (150, 900), (-10, 45))
+  ramp.van_areas.push(VanArea { name: "right", x: (13, 16), y: (330, 340) })
+  source = json.encode(ramp).replace(`"drill_tolerance_mm":0`, `"drill_tolerance_mm":2`)
+  with_files(source, catalog_csv, () => {
+    expect run_command("job.json struts.csv")
+      == refusal("job.json: no van area is large enough for drill_tolerance_mm")
+  })
+}
+
+test "a strut's tolerance that's out of range is refused by name" with scenarios {
+  check_run(
+    example_job(),
+    ["{columns},tolerance_pct", "GS28-300-1400,710,410,1400,2000,28,80,26"],
+    refusal("struts.csv: tolerance_pct: must be 0 to 25, on line 2"),
+  )
 }
 
 // Changes one byte of a text, or truncates it there.
