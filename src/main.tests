@@ -23,7 +23,7 @@ test "the example's design is printed" with scenarios {
 
 test "every printed figure is that of the printed holes and strut" (seed: u32, step: report.Step)
     with scenarios {
-  scene = scenes.small(seed)
+  scene = each(scenes.small(seed), scenes.with_tolerances(seed))
   with_files(scene.job_json(), scene.catalog_csv(), () => {
     output = run_command("--step {step} job.json struts.csv")
     has_design = search.best_design(scene.job, scene.struts) is not none

@@ -177,7 +177,7 @@ fn rules_kept(first_broken: Rule?) -> Int { first_broken.map(rule => Int(rule)) 
 
 test "the check agrees with a separate calculation, on which rule is broken if any" (seed: u32) {
   set_time_limit(120s)
-  scene = scenes.small(seed)
+  scene = each(scenes.small(seed), scenes.with_tolerances(seed))
   (job, strut) = (scene.job, scene.struts[0])
   ramp = Model(job, strut)
   for placement in scenes.placements(strut, job.van_areas[0], job.ramp_areas[0]) {
@@ -190,9 +190,10 @@ test "the check agrees with a separate calculation, on which rule is broken if a
 
 test "in the random scenes, each rule often divides safe holes from unsafe ones" {
   set_time_limit(120s)
+  has_tolerances = each(false, true)
   var dividing = List<Rule>()
   for seed in 0..100 {
-    scene = scenes.small(u32(seed))
+    scene = if has_tolerances { scenes.with_tolerances(u32(seed)) } else { scenes.small(u32(seed)) }
     placements = scenes.all_placements(scene.job, scene.struts[0])
     broken = placements.filter_map(placement => first_broken_rule(scene.job, placement))
     if broken.size < placements.size { dividing += Rule.all.filter(rule => broken.has(rule)) }

@@ -3,6 +3,7 @@
 // areas.
 import random { Rng }
 import ./balance { Placement }
+import ./builds
 import ./catalog { Diameter, Length, Strut }
 import ./job { Degrees, Job, Kilograms, NewtonMeters, RampArea, RampSpot, Span, VanArea, VanSpot }
 import ./samples { plain_job, plain_placement }
@@ -146,13 +147,17 @@ fn shifted(space: VanArea, direction: (Int, Int), steps: Int) -> VanArea {
 
 fn strut_for(edit rng: Rng, job: Job, middle: Placement, tolerance: Int) -> Strut {
   lengths = job.checked_angles().map(angle => middle.axis(job, angle).length() / 100)
-  margin = job.stroke_margin_mm * 10 + job.drill_tolerance_mm * 25
+  margin = job.stroke_margin_mm * 10 + job.drill_tolerance_mm * 30
   compressed = max((lengths.min() else 0) - margin - between(edit rng, -10, 40), 10)
   extended = max((lengths.max() else 0) + margin + between(edit rng, -10, 40), compressed + 1)
 
   // The push is either arbitrary, or about as much as the lowered ramp can stand.
-  axis = middle.axis(job, job.lowered())
-  arm = if axis.length() > 0 { axis.lever_arm(job.pivot()) } else { 0 }
+  arms = builds.landings(job, middle).map(landing => {
+    axis = landing.axis(job, job.lowered())
+    if axis.length() > 0 { axis.lever_arm(job.pivot()) } else { 0 }
+  })
+
+  arm = arms.max() else panic("a hole can land on its mark")
   spare = balance.weight_moment(job, job.lowered()) - safety.hold_down_moment(job)
   push = if arm > 0 and rng.below(3) > 0 {
     (spare / arm / job.strut_count * 293 / (273 + job.hottest_c) / (1000 + 10 * tolerance)).clamp(
@@ -167,7 +172,7 @@ fn strut_for(edit rng: Rng, job: Job, middle: Placement, tolerance: Int) -> Stru
     name: "random",
     extended_mm: Length.units(extended),
     compressed_mm: Length.units(compressed),
-    extended_n: push - rng.below(push) / 3,
+    extended_n: push - rng.below(push) * widest_swing(job.drill_tolerance_mm) / widest_swing(0) / 3,
     compressed_n: push,
     diameter_mm: middle.strut.diameter_mm,
     friction_n: rng.below(60),

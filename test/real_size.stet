@@ -10,8 +10,10 @@ import ./support/scene { Scene }
 import ./support/vans
 
 data Options {
-  jobs: Int = 150,    // how many jobs to draw
-  spacing: Int = 15,  // the millimeters between the holes that are tried as rivals
+  jobs: Int = 150,     // how many jobs to draw
+  tolerant: Int = 40,  // how many more to draw with tolerances
+  drill: Int = 2,      // the most that their holes may be off
+  spacing: Int = 15,   // the millimeters between the holes that are tried as rivals
 }
 
 Options is cli.Cli
@@ -41,8 +43,14 @@ fn main() -> u8 {
   options = cli.read<Options>("real_size") catch e { return cli.report(e) }
   program = Env.get("PROGRAM") else return io.report(2, "PROGRAM isn't set")
   var solved = 0
-  for seed in 0..options.jobs {
-    scene = vans.draw(seed)
+  total = options.jobs + options.tolerant
+  for seed in 0..total {
+    scene = if seed < options.jobs {
+      vans.draw(seed)
+    } else {
+      vans.with_tolerances(seed, options.drill)
+    }
+
     has_design = check(program, scene, 1 + seed % 7, options.spacing) catch e {
       io.print_error("seed {seed}: {e}\n{scene.job_json()}\n{scene.catalog_csv()}")
       return 1
@@ -51,11 +59,11 @@ fn main() -> u8 {
     if has_design { solved += 1 }
   }
 
-  Console.print("{solved} of {options.jobs} jobs have a design")
+  Console.print("{solved} of {total} jobs have a design")
 
   // A run of just a few jobs can't be expected to have both kinds.
-  if options.jobs >= Options {}.jobs {
-    confirm(options.jobs / 2 <= solved < options.jobs, "most jobs to have a design, but not all")
+  if total >= Options {}.jobs {
+    confirm(total / 2 <= solved < total, "most jobs to have a design, but not all")
   }
 
   0

@@ -63,7 +63,7 @@ pub fn Estimate.max(self, other: Estimate) -> Estimate {
   Estimate { low: max(@low, other.low), high: max(@high, other.high) }
 }
 
-fn Estimate.min(self, other: Estimate) -> Estimate {
+pub fn Estimate.min(self, other: Estimate) -> Estimate {
   Estimate { low: min(@low, other.low), high: min(@high, other.high) }
 }
 
@@ -91,18 +91,18 @@ pub fn Model.length(self, holes: Holes, pose: Pose) -> Estimate {
   within(@rod(holes, pose).size(), length_error)
 }
 
-pub fn Model.forces(self, holes: Holes, pose: Pose, celsius: Int) -> Forces {
+pub fn Model.forces(self, holes: Holes, pose: Pose, celsius: Int, percent: Int = 100) -> Forces {
   (tip, rod) = (pose.place(holes.ramp), @rod(holes, pose))
   length = rod.size()
   growth = (rod.y * tip.x - rod.x * tip.y) / length
   stiffness = F64(@strut.compressed_n - @strut.extended_n) / (@extended() - @compressed())
-  warmth = (F64(celsius) + 273.15) / 293.15
-  push = (F64(@strut.compressed_n) - stiffness * (length - @compressed())) * warmth
+  scale = (F64(celsius) + 273.15) / 293.15 * F64(percent) / 100.0
+  push = (F64(@strut.compressed_n) - stiffness * (length - @compressed())) * scale
   (count, drag) = (F64(@job.strut_count), F64(@strut.friction_n))
 
   // A short strut swings further when its end is rounded.
   growth_error = length_error * (1.0 + tip.size() / length)
-  push_error = stiffness * warmth * length_error + (1.0 + warmth) * force_error
+  push_error = stiffness * scale * length_error + (1.0 + scale) * force_error
   error = count * ((push.abs() + drag) * growth_error + push_error * growth.abs())
   @at_handle(pose, count * push * growth, count * drag * growth.abs(), error)
 }
@@ -130,6 +130,58 @@ pub fn Forces.largest(self) -> Estimate { @raising.abs().max(@lowering.abs()) }
 pub fn Model.worst_force_at(self, holes: Holes, pose: Pose) -> Estimate {
   cold = @forces(holes, pose, @job.coldest_c)
   cold.largest().max(@forces(holes, pose, @job.hottest_c).largest())
+}
+
+// Returns the least and the greatest percentage of the catalog's push that a strut may have.
+pub fn Model.percents(self) -> (Int, Int) {
+  tolerance = @strut.tolerance_pct else 0
+  (100 - tolerance - @job.gas_loss_pct, 100 + tolerance)
+}
+
+// Returns the forces with each of those pushes, on the coldest day and on the hottest.
+pub fn Model.extreme_forces(self, holes: Holes, pose: Pose) -> [Forces; 4] {
+  (weak, strong) = @percents()
+  [
+    @forces(holes, pose, @job.coldest_c, weak),
+    @forces(holes, pose, @job.coldest_c, strong),
+    @forces(holes, pose, @job.hottest_c, weak),
+    @forces(holes, pose, @job.hottest_c, strong),
+  ]
+}
+
+// Returns true if something is so wherever the drill lands.
+pub fn Model.every_landing(self, marks: Holes, is_so: fn(Holes) -> Bool) -> Bool {
+  @every_landing_by(1, marks, is_so)
+}
+
+pub fn Model.every_farthest_landing(self, marks: Holes, is_so: fn(Holes) -> Bool) -> Bool {
+  @every_landing_by(max(2 * @job.drill_tolerance_mm, 1), marks, is_so)
+}
+
+fn Model.every_landing_by(self, step: Int, marks: Holes, is_so: fn(Holes) -> Bool) -> Bool {
+  off = @job.drill_tolerance_mm
+  for x in marks.van.x - off..=marks.van.x + off by step {
+    for y in marks.van.y - off..=marks.van.y + off by step {
+      for along in marks.ramp.along - off..=marks.ramp.along + off by step {
+        for above in marks.ramp.above - off..=marks.ramp.above + off by step {
+          holes = Holes { van: VanSpot { x, y }, ramp: RampSpot { along, above } }
+          if not is_so(holes) { return false }
+        }
+      }
+    }
+  }
+
+  true
+}
+
+pub fn Model.landings(self, marks: Holes) -> List<Holes> {
+  var all = List<Holes>()
+  _ = @every_landing(marks, holes => {
+    all.push(holes)
+    true
+  })
+
+  all
 }
 
 // Returns the largest that a figure gets during the swing.
@@ -184,10 +236,10 @@ pub fn Model.is_clear(self, holes: Holes, pose: Pose, doubt: Doubt) -> Bool {
   not @job.clear_space.any(space => @enters(holes, pose, space, doubt))
 }
 
-// Returns what holds the lowered ramp down, on the day when that's least.
+// Returns what holds the lowered ramp down, on the day and with the push that leave the least.
 pub fn Model.least_holding(self, holes: Holes) -> Estimate {
-  cold = @forces(holes, @poses[0], @job.coldest_c)
-  cold.holding.min(@forces(holes, @poses[0], @job.hottest_c).holding)
+  [a, b, c, d] = @extreme_forces(holes, @poses[0])
+  a.holding.min(b.holding).min(c.holding).min(d.holding)
 }
 
 pub fn Model.stays_down(self, holes: Holes, doubt: Doubt) -> Bool {
@@ -195,15 +247,40 @@ pub fn Model.stays_down(self, holes: Holes, doubt: Doubt) -> Bool {
   @least_holding(holes).reaches(max(F64(@job.hold_down_n), least_hold_down / travel), doubt)
 }
 
-pub fn is_in(value: Int, span: Span) -> Bool { span.0 <= value <= span.1 }
+fn is_in(value: Int, span: Span) -> Bool { span.0 <= value <= span.1 }
 
-pub fn Model.first_broken_rule(self, holes: Holes, doubt: Doubt) -> Rule? {
-  (van, ramp) = (holes.van, holes.ramp)
-  is_inside = @job.van_areas.any(area => is_in(van.x, area.x) and is_in(van.y, area.y))
-    and @job.ramp_areas.any(area => is_in(ramp.along, area.along) and is_in(ramp.above, area.above))
-  if not is_inside { return :inside_areas }
-  if not @poses.all(pose => @fits_stroke(holes, pose, doubt)) { return :within_stroke }
-  if not @poses.all(pose => @is_clear(holes, pose, doubt)) { return :out_of_clear_space }
-  if not @stays_down(holes, doubt) { return :stays_down }
+fn Model.lands_in(self, mark: Int, span: Span) -> Bool {
+  is_in(mark - @job.drill_tolerance_mm, span) and is_in(mark + @job.drill_tolerance_mm, span)
+}
+
+// Returns the names of the first areas that hold all the landings of each hole.
+pub fn Model.areas(self, marks: Holes) -> (Text, Text)? {
+  van = try @job.van_areas.first_where(area => {
+    @lands_in(marks.van.x, area.x) and @lands_in(marks.van.y, area.y)
+  })
+
+  ramp = try @job.ramp_areas.first_where(area => {
+    @lands_in(marks.ramp.along, area.along) and @lands_in(marks.ramp.above, area.above)
+  })
+
+  (van.name, ramp.name)
+}
+
+pub fn Model.keeps(self, marks: Holes, rule: Rule, doubt: Doubt) -> Bool {
+  match rule {
+    :inside_areas => @areas(marks) is not none
+    :within_stroke =>
+      @every_landing(marks, holes => { @poses.all(pose => @fits_stroke(holes, pose, doubt)) })
+    :out_of_clear_space =>
+      @every_landing(marks, holes => { @poses.all(pose => @is_clear(holes, pose, doubt)) })
+    :stays_down => @every_landing(marks, holes => @stays_down(holes, doubt))
+  }
+}
+
+pub fn Model.first_broken_rule(self, marks: Holes, doubt: Doubt) -> Rule? {
+  for rule in [Rule.inside_areas, :within_stroke, :out_of_clear_space, :stays_down] {
+    if not @keeps(marks, rule, doubt) { return rule }
+  }
+
   none
 }

@@ -1,7 +1,7 @@
 // Reads a report as the workshop would, and works out its figures again from the printed holes.
 import /src/catalog { Strut }
 import /src/job { Job, RampSpot, VanSpot }
-import ./model { Estimate, Forces, Holes, Model, Pose, is_in }
+import ./model { Estimate, Forces, Holes, Model, Pose }
 import ./plot
 
 // What was expected of the output, and wasn't so.
@@ -12,6 +12,7 @@ pub type Printout {
   pub readonly ramp: Model,
   pub readonly holes: Holes,
   sections: List<List<Text>>,
+  tolerances: List<Text>?,  // Only a design with tolerances has this section.
 }
 
 type Section = summary | drilling | margins | self_motion | cold_chart | hot_chart | force_table
@@ -42,30 +43,34 @@ fn numbers(line: Str, pattern: Str) -> List<Int> {
 
 // Each strut and area needs a name of its own, which is one word.
 pub fn Printout.read(text: Str, job: Job, struts: [Strut]) -> Printout {
-  sections = text.split_text("\n\n").map(section => section.lines().map(line => "{line}"))
-  confirm(sections.size == Section.all.size, "every section")
+  var sections = text.split_text("\n\n").map(section => section.lines().map(line => "{line}"))
+  confirm(sections.size >= Section.all.size, "every section")
   heading = sections[Int(Section.summary)][0]
   strut = struts.first_where(one => heading == "Fit {job.strut_count} × {one.name}.")
     else fail Mismatch { expected: "the job's number of a strut from the catalog" }
-  holes = read_holes(job, sections[Int(Section.drilling)])
-  Printout { job, ramp: Model(job, strut), holes, sections }
+  ramp = Model(job, strut)
+  is_exact = job.drill_tolerance_mm == 0 and ramp.percents() == (100, 100)
+  tolerances: List<Text>? = if is_exact { none } else { sections.remove(Int(Section.margins) + 1) }
+  confirm(sections.size == Section.all.size, "a section on the tolerances just if there are any")
+  holes = read_holes(job, ramp, sections[Int(Section.drilling)])
+  Printout { job, ramp, holes, sections, tolerances }
 }
 
-fn read_holes(job: Job, lines: [Text]) -> Holes {
+fn read_holes(job: Job, model: Model, lines: [Text]) -> Holes {
   van = job.van_areas.first_where(area => lines[1].words().has(area.name))
     else fail Mismatch { expected: "the name of a van area" }
   ramp = job.ramp_areas.first_where(area => lines[2].words().has(area.name))
     else fail Mismatch { expected: "the name of a ramp area" }
   tenths = numbers(lines[1], "Van {van.name} x # mm y # mm")
     + numbers(lines[2], "Ramp {ramp.name} along # mm above # mm")
-  for i, span in [van.x, van.y, ramp.along, ramp.above] {
-    confirm(tenths[i] % 10 == 0 and is_in(tenths[i] / 10, span), "whole millimeters in the area")
-  }
-
-  Holes {
+  confirm(tenths.all(position => position % 10 == 0), "whole millimeters")
+  holes = Holes {
     van: VanSpot { x: tenths[0] / 10, y: tenths[1] / 10 },
     ramp: RampSpot { along: tenths[2] / 10, above: tenths[3] / 10 },
   }
+
+  confirm(model.areas(holes) == (van.name, ramp.name), "the first areas that hold every landing")
+  holes
 }
 
 fn Printout.lines(self, section: Section) -> [Text] { @sections[Int(section)] }
@@ -73,6 +78,7 @@ fn Printout.lines(self, section: Section) -> [Text] { @sections[Int(section)] }
 // Fails unless the design is safe, and every figure is its own.
 pub fn Printout.check(self, step: Int) {
   confirm(@ramp.first_broken_rule(@holes, :allow) is none, "a safe design")
+  if @tolerances is some(lines) { @check_tolerances(lines) }
   hardest = @check_summary()
   @check_margins()
   @check_self_motion()
@@ -93,9 +99,7 @@ fn outward(value: F64) -> F64 {
   if value < 0.0 { value.floor() } else { value.ceil() }
 }
 
-pub fn Printout.worst_force(self) -> Estimate {
-  @ramp.peak(pose => @ramp.worst_force_at(@holes, pose))
-}
+fn Printout.worst_force(self) -> Estimate { @ramp.peak(pose => @ramp.worst_force_at(@holes, pose)) }
 
 // Returns the angle that's said to be the hardest.
 fn Printout.check_summary(self) -> Int {
@@ -108,13 +112,108 @@ fn Printout.check_summary(self) -> Int {
   confirm(is_rounded_outward(printed[0], worst), "a worst force of {worst}")
   confirm(@ramp.worst_force_at(@holes, hardest).high >= worst.low, "another hardest angle")
   confirm(is_rounded_outward(printed[2], unaided), "{unaided} without struts")
-  if lines.has("Warning: the ramp is no lighter with these struts.") {
-    confirm(worst.high >= unaided.low, "no warning")
+
+  if @tolerances is none {
+    check_warning(lines[2..], worst, unaided)
   } else {
-    confirm(worst.low < unaided.high, "a warning")
+    can_fall = @last_fall() == @job.stowed_deg.units
+    warns = lines.last() == "Warning: the stowed ramp can fall by itself."
+    confirm(warns == can_fall, "a warning just if the stowed ramp can fall")
+    end = if warns { lines.size - 1 } else { lines.size }
+    check_warning(lines[3..end], @check_worst_build(lines[2]), unaided)
   }
 
   hardest.angle
+}
+
+fn check_warning(lines: [Text], worst: Estimate, unaided: Estimate) {
+  if lines == ["Warning: the ramp is no lighter with these struts."] {
+    confirm(worst.high >= unaided.low, "no warning")
+  } else {
+    confirm(lines.is_empty() and worst.low < unaided.high, "a warning just if it's no lighter")
+  }
+}
+
+fn Printout.forces_of_builds(self, pose: Pose) -> List<Forces> {
+  @ramp.landings(@holes).flat_map(holes => copy @ramp.extreme_forces(holes, pose)[..])
+}
+
+fn Printout.worst_build_at(self, pose: Pose) -> Estimate {
+  var worst = Estimate { low: 0.0, high: 0.0 }
+  for forces in @forces_of_builds(pose) { worst = worst.max(forces.largest()) }
+  worst
+}
+
+pub fn Printout.worst_build(self) -> Estimate { @ramp.peak(pose => @worst_build_at(pose)) }
+
+// Returns the worst force of any build.
+fn Printout.check_worst_build(self, line: Str) -> Estimate {
+  printed = numbers(line, "Within the tolerances it can reach # N, at #°.")
+  worst = @worst_build()
+  hardest = @ramp.poses.first_where(pose => pose.angle == printed[1])
+    else fail Mismatch { expected: "a checked angle in '{line}'" }
+  confirm(is_rounded_outward(printed[0], worst), "a worst build of {worst}")
+  confirm(@worst_build_at(hardest).high >= worst.low, "another angle in '{line}'")
+  worst
+}
+
+// Returns the angle in a line, or none if the line is `denial`.
+fn angle_in(line: Str, pattern: Str, denial: Str) -> Int? {
+  if line == denial { none } else { numbers(line, pattern)[0] }
+}
+
+fn Printout.last_fall(self) -> Int? {
+  lines = try @tolerances
+  angle_in(lines[5], "It can fall by itself up to #°.", "  It never falls by itself.")
+}
+
+fn least(estimates: [Estimate]) -> Estimate {
+  var found = estimates[0]
+  for estimate in estimates { found = found.min(estimate) }
+  found
+}
+
+fn Printout.check_tolerances(self, lines: [Text]) {
+  confirm(lines.size == 6 and lines[0] == "Within the tolerances", "five lines on the tolerances")
+  (weak, strong) = @ramp.percents()
+  given =
+    numbers(lines[1], "Each hole may be # mm off, and the push from #% to #% of the catalog's.")
+  confirm(given == [@job.drill_tolerance_mm * 10, weak * 10, strong * 10], "the given tolerances")
+
+  stroke = "Each strut stops at least # mm from bottoming out, and # mm from full extension."
+  hold = "Without friction, the lowered ramp is held down by at least # N."
+  landings = @ramp.landings(@holes)
+  spare = landings.map(holes => @ramp.spare_stroke(holes))
+  margins = [
+    least(spare.map(ends => ends.0)),
+    least(spare.map(ends => ends.1)),
+    least(landings.map(holes => @ramp.least_holding(holes))),
+  ]
+
+  for i, printed in numbers(lines[2], stroke) + numbers(lines[3], hold) {
+    confirm(is_rounded_down(printed, margins[i]), "a least margin of {margins[i]}")
+  }
+
+  first_rise = angle_in(lines[4], "It can rise by itself from #°.", "  It never rises by itself.")
+  @check_first_motion(:rises, @ramp.poses, first_rise)
+  @check_first_motion(:falls, @ramp.poses.reversed(), @last_fall())
+}
+
+// `angle` has to be that of the first of these poses in which any build moves that way.
+fn Printout.check_first_motion(self, motion: Motion, poses: [Pose], angle: Int?) {
+  others = Motion.all.filter(other => other != motion)
+  for pose in poses {
+    all = @forces_of_builds(pose)
+    if angle == pose.angle {
+      confirm(all.any(forces => motion.fits(forces)), "a build that {motion} at {pose.angle}")
+      return
+    }
+
+    none_does = all.all(forces => others.any(other => other.fits(forces)))
+    confirm(none_does, "no build that {motion} at {pose.angle}")
+  }
+
+  confirm(angle is none, "a checked angle at which it {motion}")
 }
 
 fn Printout.check_margins(self) {

@@ -56,17 +56,29 @@ fn Grid.find(self, is_wanted: fn(Holes) -> Bool) -> Holes? {
 }
 
 fn is_lighter_at(ramp: Model, holes: Holes, pose: model.Pose, force: F64) -> Bool {
-  ramp.fits_stroke(holes, pose, :refuse) and ramp.worst_force_at(holes, pose).high < force
+  ramp.fits_stroke(holes, pose, :refuse)
+    and ramp.extreme_forces(holes, pose).all(forces => forces.largest().high < force)
 }
 
-// The ends of the swing go first, since they rule out nearly every pair.
-fn is_safe_and_lighter(ramp: Model, holes: Holes, force: F64) -> Bool {
+fn has_good_ends(ramp: Model, holes: Holes, force: F64) -> Bool {
   is_lighter_at(ramp, holes, ramp.poses[0], force)
     and is_lighter_at(ramp, holes, ramp.poses[ramp.poses.size - 1], force)
     and ramp.stays_down(holes, :refuse)
     and ramp.is_clear(holes, ramp.poses[ramp.poses.size - 1], :refuse)
-    and ramp.poses.all(pose => is_lighter_at(ramp, holes, pose, force))
-    and ramp.first_broken_rule(holes, :refuse) is none
+}
+
+fn has_good_swing(ramp: Model, holes: Holes, force: F64) -> Bool {
+  ramp.poses.all(pose => is_lighter_at(ramp, holes, pose, force))
+    and ramp.poses.all(pose => ramp.is_clear(holes, pose, :refuse))
+}
+
+// The ends of the swing and the farthest landings go first, since they rule out nearly every pair.
+fn is_safe_and_lighter(ramp: Model, marks: Holes, force: F64) -> Bool {
+  ramp.every_farthest_landing(marks, holes => has_good_ends(ramp, holes, force))
+    and ramp.keeps(marks, :inside_areas, :refuse)
+    and ramp.every_farthest_landing(marks, holes => has_good_swing(ramp, holes, force))
+    and ramp.every_landing(marks, holes => has_good_swing(ramp, holes, force))
+    and ramp.first_broken_rule(marks, :refuse) is none
 }
 
 fn check_none_lighter(ramp: Model, grid: Grid, force: F64) {
@@ -75,9 +87,9 @@ fn check_none_lighter(ramp: Model, grid: Grid, force: F64) {
   }
 }
 
-// Fails if a safe design is noticeably lighter than the printed one.
+// Fails if a safe design's worst build is noticeably lighter than the printed one's.
 pub fn check_design(scene: Scene, printed: Printout, spacing: Int) {
-  force = printed.worst_force().low - tolerance
+  force = printed.worst_build().low - tolerance
   grid = Grid.over(scene.job, spacing)
   for strut in scene.struts { check_none_lighter(Model(scene.job, strut), grid, force) }
   check_none_lighter(printed.ramp, Grid.near(printed.holes), force)
@@ -96,7 +108,10 @@ pub fn check_refusal(scene: Scene, reasons: Str, spacing: Int) {
   }
 }
 
+// The quick checks go first, since a rule that's kept has to be tried at every landing.
 fn gets_past(ramp: Model, holes: Holes, rule: Rule) -> Bool {
+  if not ramp.poses.all(pose => ramp.fits_stroke(holes, pose, :refuse)) { return false }
+  if not ramp.keeps(holes, rule, :refuse) { return false }
   broken = ramp.first_broken_rule(holes, :refuse) else return true
   Int(broken) > Int(rule)
 }

@@ -35,6 +35,19 @@ pub fn draw(seed: Int) -> Scene {
   Scene(job, List.filled_by(rng.between(1, 4), _ => strut(edit rng)))
 }
 
+// Returns the same job as `draw`, with tolerances.
+pub fn with_tolerances(seed: Int, most_drill: Int) -> Scene {
+  var rng = random.new(~u64(seed))
+  var scene = draw(seed)
+  scene.job.drill_tolerance_mm = rng.between(0, most_drill)
+  scene.job.gas_loss_pct = if rng.chance(0.8) { rng.between(0, 15) } else { rng.between(0, 50) }
+  for edit strut in scene.struts {
+    if rng.chance(0.8) { strut.tolerance_pct = rng.between(0, 25) }
+  }
+
+  scene
+}
+
 // Returns a span that starts in `low..=high`, and is at least a quarter as wide as `widest`.
 fn span(edit rng: Rng, low: Int, high: Int, widest: Int) -> Span {
   start = rng.between(low, high)
