@@ -34,17 +34,41 @@ pub fn landings(job: Job, marked: Placement) -> List<Placement> {
   claim every landing: Placement { result.has(landing) == is_landing(job, marked, landing) }
 
   (van, ramp) = (marked.van_hole, marked.ramp_hole)
-  van_holes = near(job, van.x).flat_map(x => near(job, van.y).map(y => VanSpot { x, y }))
-  ramp_holes = near(job, ramp.along).flat_map(along => {
-    near(job, ramp.above).map(above => RampSpot { along, above })
-  })
+  van_holes = around(job, van.x, van.y)
+  ramp_holes = around(job, ramp.along, ramp.above)
+  prove every landing: Placement {
+    if is_landing(job, marked, landing) {
+      van_holes.has((landing.van_hole.x, landing.van_hole.y))
+        and ramp_holes.has((landing.ramp_hole.along, landing.ramp_hole.above))
+    }
+  }
 
-  van_holes.flat_map(van_hole => {
-    ramp_holes.map(ramp_hole => Placement { strut: marked.strut, van_hole, ramp_hole })
+  van_holes.flat_map(((x, y)) => {
+    ramp_holes.map(((along, above)) => {
+      Placement { ..marked, van_hole: VanSpot { x, y }, ramp_hole: RampSpot { along, above } }
+    })
   })
 }
 
-// Returns where one coordinate of a hole may land.
+// Returns where one hole may land.
+fn around(job: Job, across: Millimeters, up: Millimeters) -> List<(Millimeters, Millimeters)> {
+  claim every x: Millimeters, y: Millimeters {
+    result.has((x, y)) == (max((x - across).abs(), (y - up).abs()) <= job.drill_tolerance_mm)
+  }
+
+  (xs, ys) = (near(job, across), near(job, up))
+  xs.flat_map(x => ys.map(y => (x, y)))
+}
+
 fn near(job: Job, mark: Millimeters) -> List<Millimeters> {
-  List.filled_by(2 * job.drill_tolerance_mm + 1, i => mark - job.drill_tolerance_mm + i)
+  claim every position: Millimeters {
+    result.has(position) == ((position - mark).abs() <= job.drill_tolerance_mm)
+  }
+
+  var positions = List<Millimeters>()
+  for position in mark - job.drill_tolerance_mm..mark + job.drill_tolerance_mm + 1 {
+    positions.push(position)
+  }
+
+  positions
 }

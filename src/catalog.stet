@@ -104,7 +104,7 @@ pub fn Strut.push(self, length: Int, temperature: Celsius, strength: Strength = 
 
   gain = (@compressed_n - @extended_n) * 1000
   rated = @extended_n * 1000 + gain * (@extended() - length) / (@extended() - @compressed())
-  rated * absolute(temperature) * strength / (absolute(rated_temperature) * 100)
+  rated * (absolute(temperature) * strength) / (absolute(rated_temperature) * 100)
 }
 
 pub proof fn pushes_harder_when_warm(strut: Strut, length: Int, cooler: Celsius, warmer: Celsius) {
@@ -123,4 +123,6 @@ pub proof fn push_never_drops(
 ) {
   require strut.compressed() <= length <= strut.extended(), cooler <= warmer, weaker <= stronger
   claim strut.push(length, cooler, weaker) <= strut.push(length, warmer, stronger)
+
+  prove absolute(cooler) * weaker <= absolute(warmer) * stronger
 }
