@@ -87,9 +87,7 @@ fn drilling(design: Design) -> Text {
 
 fn margins(design: Design) -> Text {
   (job, placement) = (design.job, design.placement)
-  lengths = job.checked_angles().map(angle => placement.axis(job, angle).length())
-  shortest = lengths.min() else panic("both ends of the swing are checked")
-  longest = lengths.max() else panic("both ends of the swing are checked")
+  (shortest, longest) = worst.length_range(job, placement)
   holding = [job.coldest_c, job.hottest_c].map(temperature => {
     moment = balance.net_moment(job, placement, job.lowered(), temperature)
     "{figures.spare_force(moment / balance.handle_arm(job))} N at {celsius(temperature)}"

@@ -1,7 +1,9 @@
 // The worst that any build of a design does, at any of the job's temperatures.
-import ./balance { HandForces }
-import ./builds
+import ./balance { HandForces, Placement }
+import ./builds { is_landing, is_strength }
+import ./catalog { Strength }
 import ./geometry { Angle }
+import ./job { Celsius, Job, is_checked }
 import ./safety { Design }
 
 pub data Handling {
@@ -16,26 +18,169 @@ pub data Margins { to_bottom: Int, to_full: Int, holding_moment: Int }
 
 data AtAngle { angle: Angle, force: Int, can_rise: Bool, can_fall: Bool }
 
-// Returns each landing's forces with the weakest push, and with the strongest.
-fn extreme_forces(design: Design, angle: Angle) -> List<HandForces> {
-  (job, marked) = (design.job, design.placement)
-  (weakest, strongest) = (builds.weakest(job, marked.strut), builds.strongest(marked.strut))
-  landings = builds.landings(job, marked)
-  landings.map(landing => balance.hand_forces(job, landing, angle, job.coldest_c, weakest))
-    + landings.map(landing => balance.hand_forces(job, landing, angle, job.hottest_c, strongest))
+spec fn can_happen(design: Design, landing: Placement, temperature: Int, strength: Int) -> Bool {
+  is_landing(design.job, design.placement, landing)
+    and is_strength(design.job, design.placement.strut, strength)
+    and design.job.coldest_c <= temperature <= design.job.hottest_c
+}
+
+// Returns none if the strut can't reach that far.
+fn forces_of(
+  design: Design,
+  landing: Placement,
+  angle: Angle,
+  temperature: Celsius,
+  strength: Strength,
+) -> HandForces? {
+  if not balance.reaches(design.job, landing, angle) { return none }
+  balance.hand_forces(design.job, landing, angle, temperature, strength)
+}
+
+// Says that some build needs just these forces at that angle, on some day.
+spec fn can_need(design: Design, angle: Angle, needed: HandForces) -> Bool {
+  any landing: Placement, temperature: Celsius, strength: Strength {
+    can_happen(design, landing, temperature, strength)
+      and forces_of(design, landing, angle, temperature, strength) == needed
+  }
+}
+
+// One landing's forces with the weakest push, and with the strongest.
+data Extremes { weak: HandForces, strong: HandForces }
+
+spec fn Extremes.enclose(self, forces: HandForces) -> Bool {
+  balance.is_between(forces.raising, @weak.raising, @strong.raising)
+    and balance.is_between(forces.lowering, @weak.lowering, @strong.lowering)
+}
+
+fn Extremes.new(design: Design, landing: Placement, angle: Angle) -> Extremes {
+  claim if is_landing(design.job, design.placement, landing) {
+    can_need(design, angle, result.weak) and can_need(design, angle, result.strong)
+  }
+
+  claim every temperature in design.job.coldest_c..=design.job.hottest_c, strength: Strength {
+    if is_strength(design.job, landing.strut, strength)
+        and forces_of(design, landing, angle, temperature, strength) is some(forces) {
+      result.enclose(forces)
+    }
+  } by {
+    balance.extremes_bound_the_forces(
+      design.job,
+      landing,
+      angle,
+      temperature,
+      strength,
+      builds.weakest(design.job, landing.strut),
+      builds.strongest(landing.strut),
+    )
+  }
+
+  job = design.job
+  (weakest, strongest) = (builds.weakest(job, landing.strut), builds.strongest(landing.strut))
+  weak = forces_of(design, landing, angle, job.coldest_c, weakest)
+    else panic("every build stays within its stroke")
+  strong = forces_of(design, landing, angle, job.hottest_c, strongest)
+    else panic("every build stays within its stroke")
+  Extremes { weak, strong }
+}
+
+fn all_extremes(design: Design, angle: Angle) -> List<Extremes> {
+  claim every one in result {
+    can_need(design, angle, one.weak) and can_need(design, angle, one.strong)
+  }
+
+  claim every needed: HandForces {
+    if can_need(design, angle, needed) {
+      any one in result { one.enclose(needed) }
+    }
+  }
+
+  landings = builds.landings(design.job, design.placement)
+  extremes = landings.map(landing => Extremes(design, landing, angle))
+  prove every i in 0..landings.size, temperature: Celsius, strength: Strength {
+    if can_happen(design, landings[i], temperature, strength)
+        and forces_of(design, landings[i], angle, temperature, strength) is some(forces) {
+      extremes[i].enclose(forces)
+    }
+  }
+
+  prove every landing: Placement, temperature: Celsius, strength: Strength {
+    if can_happen(design, landing, temperature, strength)
+        and forces_of(design, landing, angle, temperature, strength) is some(forces) {
+      landings.has(landing) and any one in extremes { one.enclose(forces) }
+    }
+  }
+
+  extremes
+}
+
+spec fn needs_at_most(design: Design, angle: Angle, force: Int) -> Bool {
+  every needed: HandForces {
+    if can_need(design, angle, needed) {
+      needed.raising.abs() <= force and needed.lowering.abs() <= force
+    }
+  }
+}
+
+spec fn some_build_rises(design: Design, angle: Angle) -> Bool {
+  any needed: HandForces { can_need(design, angle, needed) and needed.raising < 0 }
+}
+
+spec fn some_build_falls(design: Design, angle: Angle) -> Bool {
+  any needed: HandForces { can_need(design, angle, needed) and needed.lowering > 0 }
 }
 
 fn at(design: Design, angle: Angle) -> AtAngle {
-  extremes = extreme_forces(design, angle)
+  claim result.angle == angle
+  claim needs_at_most(design, angle, result.force)
+    and not needs_at_most(design, angle, result.force - 1)
+  claim result.can_rise == some_build_rises(design, angle)
+  claim result.can_fall == some_build_falls(design, angle)
+
+  extremes = all_extremes(design, angle)
+  force = extremes.map(one => max(one.weak.largest(), one.strong.largest())).max()
+    else panic("a hole can land on its mark")
   AtAngle {
     angle,
-    force: extremes.map(forces => forces.largest()).max() else panic("a hole can land on its mark"),
-    can_rise: extremes.any(forces => forces.motion() == :rises),
-    can_fall: extremes.any(forces => forces.motion() == :falls),
+    force,
+    can_rise: extremes.any(one => one.weak.motion() == :rises or one.strong.motion() == :rises),
+    can_fall: extremes.any(one => one.weak.motion() == :falls or one.strong.motion() == :falls),
   }
 }
 
 pub fn handling(design: Design) -> Handling {
+  // No build needs more than the force, and the hardest angle is the lowest at which one needs it.
+  claim every angle: Angle {
+    if is_checked(design.job, angle) { needs_at_most(design, angle, result.force) }
+  }
+
+  claim is_checked(design.job, result.hardest_angle)
+    and not needs_at_most(design, result.hardest_angle, result.force - 1)
+  claim every angle: Angle {
+    if is_checked(design.job, angle) and angle < result.hardest_angle {
+      needs_at_most(design, angle, result.force - 1)
+    }
+  }
+
+  claim if result.rises_from is some(from) {
+    is_checked(design.job, from) and some_build_rises(design, from)
+  }
+
+  claim every angle: Angle {
+    if is_checked(design.job, angle) and some_build_rises(design, angle) {
+      result.rises_from is some(from) and from <= angle
+    }
+  }
+
+  claim if result.falls_up_to is some(to) {
+    is_checked(design.job, to) and some_build_falls(design, to)
+  }
+
+  claim every angle: Angle {
+    if is_checked(design.job, angle) and some_build_falls(design, angle) {
+      result.falls_up_to is some(to) and angle <= to
+    }
+  }
+
   swing = design.job.checked_angles().map(angle => at(design, angle))
   hardest = swing.max_by(one => one.force) else panic("both ends of the swing are checked")
   Handling {
@@ -47,11 +192,32 @@ pub fn handling(design: Design) -> Handling {
 }
 
 pub fn margins(design: Design) -> Margins {
+  claim every landing: Placement, angle: Angle {
+    if is_landing(design.job, design.placement, landing) and is_checked(design.job, angle) {
+      landing.strut.compressed_mm.units * 100 + result.to_bottom
+        <= landing.axis(design.job, angle).length()
+        <= landing.strut.extended_mm.units * 100 - result.to_full
+    }
+  }
+
+  claim every landing: Placement, temperature: Celsius, strength: Strength {
+    if can_happen(design, landing, temperature, strength)
+        and balance.net_moment(
+          design.job,
+          landing,
+          design.job.lowered(),
+          temperature,
+          strength,
+        ) returns moment {
+      moment >= result.holding_moment
+    }
+  }
+
   (job, strut) = (design.job, design.placement.strut)
-  (landings, angles) = (builds.landings(job, design.placement), job.checked_angles())
-  lengths = landings.flat_map(landing => angles.map(angle => landing.axis(job, angle).length()))
-  shortest = lengths.min() else panic("a hole can land on its mark")
-  longest = lengths.max() else panic("a hole can land on its mark")
+  landings = builds.landings(job, design.placement)
+  ranges = landings.map(landing => length_range(job, landing))
+  shortest = ranges.map(range => range.0).min() else panic("a hole can land on its mark")
+  longest = ranges.map(range => range.1).max() else panic("a hole can land on its mark")
   holding_moment = landings.map(landing => safety.least_holding_moment(job, landing)).min()
     else panic("a hole can land on its mark")
   Margins {
@@ -59,4 +225,16 @@ pub fn margins(design: Design) -> Margins {
     to_full: strut.extended() - longest,
     holding_moment,
   }
+}
+
+// Returns the shortest and the longest that a strut gets during the swing.
+pub fn length_range(job: Job, placement: Placement) -> (Int, Int) {
+  claim every angle: Angle {
+    if is_checked(job, angle) { result.0 <= placement.axis(job, angle).length() <= result.1 }
+  }
+
+  lengths = job.checked_angles().map(angle => placement.axis(job, angle).length())
+  shortest = lengths.min() else panic("both ends of the swing are checked")
+  longest = lengths.max() else panic("both ends of the swing are checked")
+  (shortest, longest)
 }
