@@ -96,12 +96,6 @@ fn all_extremes(design: Design, angle: Angle) -> List<Extremes> {
 
   landings = builds.landings(design.job, design.placement)
   extremes = landings.map(landing => Extremes(design, landing, angle))
-  prove every i in 0..landings.size, temperature: Celsius, strength: Strength {
-    if can_happen(design, landings[i], temperature, strength)
-        and forces_of(design, landings[i], angle, temperature, strength) is some(forces) {
-      extremes[i].enclose(forces)
-    }
-  }
 
   prove every landing: Placement, temperature: Celsius, strength: Strength {
     if can_happen(design, landing, temperature, strength)
