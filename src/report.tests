@@ -2,6 +2,7 @@ import ./balance { Placement }
 import ./catalog { Strut }
 import ./job { Job, RampArea, RampSpot, VanArea, VanSpot }
 import ./samples { plain_job, plain_placement }
+import ./search
 import /test/support/printout { Printout }
 
 fn plain_design() -> Design {
@@ -179,4 +180,32 @@ test "the figures are right at the ends of the ranges that a job and a strut may
   placement = Placement { strut, van_hole, ramp_hole: RampSpot { along: 7100, above: 0 } }
   printed = text(safety.approve(job, placement), 1)
   expect Printout.read(printed, job, [strut]).check(1) succeeds
+}
+
+test "the figures are right with the widest tolerances, on the heaviest ramp and strongest struts" {
+  set_time_limit(120s)
+  job = Job {
+    ..plain_job(),
+    mass_kg: 1000,
+    hinge: VanSpot { x: 9995, y: -10_000 },
+    stowed_deg: 0.1,
+    coldest_c: -100,
+    hottest_c: 200,
+    strut_count: 8,
+    van_areas: [VanArea { name: "van", x: (9990, 10_000), y: (-3005, -2995) }],
+    ramp_areas: [RampArea { name: "ramp", along: (7095, 7105), above: (-5, 5) }],
+    drill_tolerance_mm: 5,
+    gas_loss_pct: 50,
+  }
+
+  strut = Strut {
+    ..plain_placement().strut,
+    extended_mm: 10_000,
+    extended_n: 100_000,
+    compressed_n: 100_000,
+    tolerance_pct: 25,
+  }
+
+  design = search.best_design(job, [strut]) else panic("the struts push the lowered ramp down")
+  expect Printout.read(text(design, 1), job, [strut]).check(1) succeeds
 }

@@ -209,7 +209,7 @@ test "with no margin, a real design stays down on the lightest ramp that it's ap
   seed: u32,
 ) {
   set_time_limit(120s)
-  scene = vans.draw(seed)
+  scene = each(vans.draw(seed), vans.with_tolerances(seed, 0))
   var job = Job { ..scene.job, hold_down_n: 0 }
   design = search.best_design(job, scene.struts) else return
   for grams in reverse 1..job.mass_kg.units {
