@@ -14,7 +14,7 @@ The report begins:
       Van   sill bracket      x   14 mm      y  334 mm
       Ramp  side rail     along  451 mm  above   19 mm
 
-Add `--step 1` for a row of forces at every degree. The exit code is 0 for a design, 1 if there's no safe one (each strut's reason is printed), and 2 for a mistake in the input. Most jobs take under a second. Areas that are meters across can take minutes, and there's no time limit.
+Add `--step 1` for a row of forces at every degree. The exit code is 0 for a design, 1 if there's no safe one (each strut's reason is printed), and 2 for a mistake in the input. Most jobs take under a second, or up to about ten with a drill tolerance of 5 mm. Areas that are meters across can take minutes, and there's no time limit.
 
 ## The job
 Copy [examples/job.json](examples/job.json). Look at the van from the side, with `x` pointing out of the door and `y` up, from any datum. A point on the ramp is measured from the hinge, `along` the deck toward its tip and `above` it when the ramp is level. Positions are whole millimeters. The ramp is level at 0°, and upright at 90°.
@@ -31,33 +31,65 @@ Copy [examples/job.json](examples/job.json). Look at the van from the side, with
 | `hinge_friction_nm` | Optional, and 0 by default |
 | `stroke_margin_mm` | Stroke left unused at each end. Optional, and 10 by default |
 | `hold_down_n` | The least force at the handle that lifts the lowered ramp. Optional, and 10 by default |
+| `drill_tolerance_mm` | How far each hole may land from its mark, either way, in each of its two coordinates. A whole number up to 5, and 0 by default |
+| `gas_loss_pct` | How much of the catalog's push an old strut may have lost. A whole number up to 50, and 0 by default |
 
 ## The catalog
 Copy [examples/struts.csv](examples/struts.csv), whose figures are made up. A report gives only the strut's name, so struts with different figures need different names. Lengths are between the centers of the end fittings. `extended_n` and `compressed_n` are the gas's push at 20 °C, and `friction_n` is the seals' drag in either direction. The push is taken to be a straight line between those two, and in proportion to the absolute temperature. The ramp is taken to move slowly, on a level van, with no wind.
 
-## How sure it is
-The checked angles are both ends of the swing and every whole degree between them.
+An optional column, `tolerance_pct`, says how far a new strut's push may be from the catalog's, either way. It's a whole number up to 25, and a blank cell is 0. Other columns are ignored, so spell it exactly.
 
-**Checked on every run.** A design is printed only if it passes a safety check. It's proved that a placement passes if and only if it keeps these rules:
-- Both holes are whole millimeters, inside a mounting area.
+## Tolerances
+Drills wander, new struts differ from their catalog, and old ones lose gas. [This job](examples/job_with_tolerances.json) is the example with two more lines, and [its catalog](examples/struts_with_tolerances.csv) gives each strut a `tolerance_pct` of 5.
+
+    "drill_tolerance_mm": 2,
+    "gas_loss_pct": 10,
+
+A *build* is any whole-millimeter landing of both holes, with any push from (100 − tolerance − loss)% to (100 + tolerance)% of the catalog's. Friction doesn't vary, and all of a ramp's struts are off alike. A design is safe only if every build is, and all of a hole's landings are in one mounting area. The one whose worst build is lightest is chosen.
+
+    ./ramp-struts examples/job_with_tolerances.json examples/struts_with_tolerances.csv
+
+That picks another strut, and the report gains a third line and a section:
+
+    Fit 2 × GS18-250-600.
+    The worst hand force is 57.6 N, at -12.5°. Without struts it's 164.4 N.
+    Within the tolerances it can reach 76.6 N, at -12.5°.
+    …
+    Within the tolerances
+      Each hole may be 2 mm off, and the push from 85% to 105% of the catalog's.
+      Each strut stops at least 11.1 mm from bottoming out, and 65.7 mm from full extension.
+      Without friction, the lowered ramp is held down by at least 10.1 N.
+      It can rise by itself from 43°.
+      It can fall by itself up to 68°.
+
+Those new figures are the worst of any build, at any of the job's temperatures. The rest are for the marked holes and the catalog's push. There's also a warning if some build lets the stowed ramp fall by itself.
+
+## How sure it is
+The checked angles are both ends of the swing and every whole degree between them. The proofs cover each whole percent of push. With no tolerances, a design has just one build.
+
+**Checked on every run.** A design is printed only if it passes a safety check. It's proved that a placement passes if and only if every build of it keeps these rules:
+- Both holes are whole millimeters, inside a mounting area, and one area has all of a hole's landings.
 - The strut doesn't bottom out, overextend or use its stroke margin, at any checked angle.
 - No point of the strut's center line touches the clear space, grown on each side by half the strut's thickness, at any checked angle.
 - The lowered ramp is held down by at least `hold_down_n`, and never by less than 0.05 N·m, with no help from friction, at every whole degree Celsius from the coldest to the hottest. So it doesn't rise by itself.
 
 **Proved.**
 - The clear space is checked where the job puts it. The strut runs from the van's hole to the ramp's, once that's turned about the hinge, and its length is the distance between them.
-- At 20 °C, the push at each end of the stroke is the catalog's. Every degree of warmth adds to the push.
+- At 20 °C, the push at each end of the stroke is the build's percentage of the catalog's. Every degree of warmth adds to the catalog's push, and a warmer or stronger strut never pushes less.
 - The worst hand force is the largest calculated force at any checked angle, in either direction and at any of those temperatures. No checked angle is harder than the one that's named with it. Rounding a hand force for print never makes it smaller.
 - The ranges in which the ramp falls, stays or rises cover each checked angle once, and agree with the calculated forces at each.
+- The force within the tolerances is the largest of any build, and its angle is the lowest at which a build needs it. No build rises by itself below the angle that's given, or falls above the other, and some build does at each. If one says "never", no build does.
+- No build has less spare stroke, or less of a moment holding it down, than is worked out for the tolerances. That some build has that little is only tested.
 - The design is for the given job, with a strut from the catalog. Struts that share a name in an accepted catalog have the same figures.
 
 **Where the proofs stop.** They go by the calculated positions and forces, which are rounded to a micrometer and a millinewton. They take as given the turning of a point by an angle, the formulas for the weight, the push, the lever arm and friction, and how those add up to a hand force for all the struts on a given day. They begin after the files are read, and end before the numbers become text. They don't show that a run finishes, or that it can't crash.
 
 **Only tested.** Most of these are judged by a model in test/support, which uses energy in place of moments and calls none of the program's calculations.
 - The positions and forces, against worked examples and the model.
-- The printed holes, margins, angles, charts and table. They're read back from the report and worked out again, on small random jobs, at the ends of the ranges, and for the built program on 150 random jobs of a real size.
+- The printed holes, margins, angles, charts and table. They're read back from the report and worked out again, on small random jobs, at the ends of the ranges, and for the built program on 190 random jobs of a real size, 40 of them with tolerances.
 - That no safe design is more than 0.1 N lighter, that "no safe design" is said only when there's none, and the reasons for it. Small random jobs are compared with trying every pair of holes. On those of a real size, the model tries holes 15 mm apart, and every pair within 8 mm of the printed one.
 - That the 0.05 N·m covers rounding, on random jobs of a real size. It may not for struts far stronger or stiffer than a van's.
+- That jobs without tolerances keep the designs that they had before, on the example and ten random jobs.
 - Reading the files, and the exit codes.
 
 It doesn't check the strength of the brackets, or whether the strut hits anything but the clear space. Nothing has been compared with a real ramp.

@@ -26,6 +26,15 @@ mv out first
 expect_exit 0 "$PROGRAM" "$examples/job.json" "$examples/struts.csv"
 cmp first out
 
+# This has to take a few seconds at most, so it gets five of the processor's.
+(
+  ulimit -t 5
+  expect_exit 0 "$PROGRAM" "$examples/job_with_tolerances.json" \
+    "$examples/struts_with_tolerances.csv"
+)
+expect_text out 'Fit 2 × GS18-250-600.'
+expect_text out 'Within the tolerances it can reach 76.6 N, at -12.5°.'
+
 # Only some systems have this device, which refuses every write.
 if [ -c /dev/full ]; then
   expect_exit 3 sh -c '"$@" > /dev/full' sh "$PROGRAM" "$examples/job.json" "$examples/struts.csv"
