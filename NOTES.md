@@ -1,7 +1,7 @@
 # Notes
 
 ## Open questions
-None.
+- **Should a misspelled `tolerance_pct` be refused?** A catalog's extra columns are ignored, so one headed `tolerance` leaves every strut at 0%. The alternative is to refuse headings that look like it, which would turn away some catalogs that are accepted today.
 
 ## Rules that must always hold
 A *build* of a design is any whole-millimeter landing of both holes within `drill_tolerance_mm` of their marks, with any push that `tolerance_pct` and `gas_loss_pct` allow.

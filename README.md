@@ -14,7 +14,7 @@ The report begins:
       Van   sill bracket      x   14 mm      y  334 mm
       Ramp  side rail     along  451 mm  above   19 mm
 
-Add `--step 1` for a row of forces at every degree. The exit code is 0 for a design, 1 if there's no safe one (each strut's reason is printed), and 2 for a mistake in the input. Most jobs take under a second, or up to about ten with a drill tolerance of 5 mm. Areas that are meters across can take minutes, and there's no time limit.
+Add `--step 1` for a row of forces at every degree. The exit code is 0 for a design, 1 if there's no safe one (each strut's reason is printed), and 2 for a mistake in the input. Most jobs take under a second, or up to about ten with a drill tolerance of 5 mm. Areas that are meters across can take minutes, and so can a strut that's thinner than the drill's play. There's no time limit.
 
 ## The job
 Copy [examples/job.json](examples/job.json). Look at the van from the side, with `x` pointing out of the door and `y` up, from any datum. A point on the ramp is measured from the hinge, `along` the deck toward its tip and `above` it when the ramp is level. Positions are whole millimeters. The ramp is level at 0°, and upright at 90°.
