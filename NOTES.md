@@ -1,10 +1,10 @@
 # Notes
 
 ## Open questions
-- **Should a misspelled `tolerance_pct` be refused?** A catalog's extra columns are ignored, so one headed `tolerance` leaves every strut at 0%. The alternative is to refuse headings that look like it, which would turn away some catalogs that are accepted today.
+- **Is it right to leave out a stand-in that's the right length, but unsafe?** The ticket asks only that it keep the stroke margin. But a thicker strut can enter the clear space, and a stronger one can lift the lowered ramp, against rules 2 and 3. So a stand-in has to pass the same check as a design, and one that fails is left out without a word. That includes one that holds the ramp down, but by less than the job's `hold_down_n`. The alternative is to name such struts apart, as ones not to order.
 
 ## Rules that must always hold
-A *build* of a design is any whole-millimeter landing of both holes within `drill_tolerance_mm` of their marks, with any push that `tolerance_pct` and `gas_loss_pct` allow.
+A *build* of a design is any whole-millimeter landing of both holes within `drill_tolerance_mm` of their marks, with any push that `tolerance_pct` and `gas_loss_pct` allow. A stand-in in the printed holes has builds too, and rules 1 to 3 cover them.
 
 1. In no build does a strut bottom out or overextend at any checked angle.
 2. In no build does any part of a strut enter the wheelchair's clear space at any checked angle.
@@ -13,7 +13,9 @@ A *build* of a design is any whole-millimeter landing of both holes within `dril
 5. The printed forces and angles are those of the printed holes and strut, and the worst hand force is never understated.
 6. No build is worse than the report's figures for the tolerances say.
 7. No safe design's worst build is noticeably lighter to use than the printed one's, and the workshop is told that there's no design only when there's none.
-8. A job and catalog without tolerances get the same answer as before there were any.
+8. A job and catalog without tolerances get the same answer as before there were any, unless a heading is refused as a misspelled `tolerance_pct`.
+9. `--stand-ins` never changes the design, the rest of the report or the exit code.
+10. A stand-in's hand force is never understated.
 
 ## Other rules
 - The ramp is one rigid piece. One with two leaves is entered as it's lifted, with its leaves folded together.
@@ -29,7 +31,8 @@ A *build* of a design is any whole-millimeter landing of both holes within `dril
 - A chart's angles are labeled every ten columns from 0°, or at its first column if the swing passes none of those.
 - If the best design is no lighter than the ramp without struts, it's still printed, with a warning.
 - The same files always give the same design.
-- An unknown field in a job is an error, since it could be a misspelled margin. Extra columns in a catalog are ignored.
-- A catalog may repeat a strut. Names that differ only in case, or in spaces at their ends, count as the same.
+- An unknown field in a job is an error, since it could be a misspelled margin. Extra columns in a catalog are ignored, but if it has no `tolerance_pct`, the first heading that contains `toler` in any case is refused. Spaces and tabs around a heading don't count.
+- A catalog may repeat a strut. Names that differ only in case, or in spaces at their ends, count as the same. So the chosen strut isn't its own stand-in under another spelling.
+- A stand-in gets no warnings, even if it's no lighter than no struts, or lets the stowed ramp fall.
 - Each number has a range that's far wider than a ramp needs, such as 10 m either way for a position. One outside it is refused, with its name and range.
 - If a report or a list of reasons can't be written, as to a full disk or a closed pipe, the exit code is 3.
