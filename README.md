@@ -37,7 +37,7 @@ Copy [examples/job.json](examples/job.json). Look at the van from the side, with
 ## The catalog
 Copy [examples/struts.csv](examples/struts.csv), whose figures are made up. A report gives only the strut's name, so struts with different figures need different names. Lengths are between the centers of the end fittings. `extended_n` and `compressed_n` are the gas's push at 20 °C, and `friction_n` is the seals' drag in either direction. The push is taken to be a straight line between those two, and in proportion to the absolute temperature. The ramp is taken to move slowly, on a level van, with no wind.
 
-An optional column, `tolerance_pct`, says how far a new strut's push may be from the catalog's, either way. It's a whole number up to 25, and a blank cell is 0. Other columns are ignored, so spell it exactly.
+An optional column, `tolerance_pct`, says how far a new strut's push may be from the catalog's, either way. It's a whole number up to 25, and a blank cell is 0. If there's no such column, a heading that contains `toler` in any case, such as `Tolerance %`, is refused as a misspelling. To keep one like `length_tolerance_mm`, add a `tolerance_pct` column, which may be blank. Other columns are ignored, so a misspelling without `toler`, such as `tol_pct` or `tolrance`, still leaves every strut at 0%.
 
 ## Tolerances
 Drills wander, new struts differ from their catalog, and old ones lose gas. [This job](examples/job_with_tolerances.json) is the example with two more lines, and [its catalog](examples/struts_with_tolerances.csv) gives each strut a `tolerance_pct` of 5.

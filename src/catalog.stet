@@ -36,12 +36,14 @@ pub Strut is csv.Csv
 
 pub fn Strut.tolerance(self) -> Tolerance { @tolerance_pct else 0 }
 
-pub type Problem = empty | shared_name(Text)
+pub type Problem = empty | misspelled_tolerance(Text) | shared_name(Text)
 
 Problem is Shown {
   fn text(self) -> LogLine {
     match self {
       :empty => "the catalog has no struts"
+      :misspelled_tolerance(heading) =>
+        "the heading {heading} looks like a misspelled tolerance_pct"
       :shared_name(name) => "two different struts are named {name}"
     }
   }
@@ -57,9 +59,24 @@ spec fn has_clear_names(struts: [Strut]) -> Bool {
   }
 }
 
+// This is just what csv's `trim_cells` removes, so that both agree on which columns there are.
+const padding = ascii_set(" \t")
+
+// An ignored column of tolerances would leave every strut at 0%.
+fn check_headings(text: Str) {
+  var rows = csv.reader(text, ',')
+  if not rows.next() { return }
+  headings = rows.row.map(heading => heading.trim_chars(padding))
+  if headings.has("tolerance_pct") { return }
+  if headings.first_where(heading => heading.lower_ascii().contains("toler")) is some(heading) {
+    fail Problem.misspelled_tolerance(heading)
+  }
+}
+
 pub fn parse(text: Str) -> List<Strut> {
   claim if succeeds { has_clear_names(result) }
 
+  check_headings(text)
   options = csv.RecordOptions { allow_missing: ["tolerance_pct"], trim_cells: true }
   var struts = csv.decode<Strut>(text, ',', options)
   if struts.is_empty() { fail Problem.empty }

@@ -64,3 +64,35 @@ test "struts that share a name have to share their tolerance" {
   expect complaint(with_tolerances(["5", "5"])) == "accepted"
   expect complaint(with_tolerances(["5", ""])) == "two different struts are named A"
 }
+
+// Returns a catalog with these extra columns, which all have a 5.
+fn with_columns(headings: [Str]) -> Text {
+  cells = ",5".repeat(headings.size)
+  "{catalog_csv.lines()[0]},{headings.join(",")}\nA,485,285,400,520,18,30{cells}\n"
+}
+
+fn misspelled(heading: Str) -> Text {
+  "the heading {heading} looks like a misspelled tolerance_pct"
+}
+
+test "without tolerance_pct, the first heading that contains toler is refused" {
+  heading = each("toler", "tolerance", "Tolerance_pct", "TOLERANCE", "length_tolerance_mm")
+  expect complaint(with_columns([heading])) == misspelled(heading)
+  expect complaint(with_columns(["price", " {heading} ", "tolerances"])) == misspelled(heading)
+  expect complaint(with_columns([heading, heading])) == misspelled(heading)
+  expect complaint("\u{feff}\n{heading},name") == misspelled(heading)
+}
+
+test "a heading that a line break keeps from being tolerance_pct is refused" {
+  expect complaint(with_columns(["\"tolerance_pct\n\""])) == misspelled(`"tolerance_pct\x0a"`)
+}
+
+test "beside tolerance_pct, such a heading is ignored" {
+  heading = each("tolerance_pct", " tolerance_pct\t", `"tolerance_pct"`)
+  expect parse(with_columns(["length_tolerance_mm", heading]))[0].tolerance_pct == 5
+}
+
+test "other misspellings are ignored, and so is toler in a cell" {
+  expect parse(with_columns([each("tol_pct", "tolrance_pct")]))[0].tolerance_pct == 0
+  expect complaint("{catalog_csv}Tolerant,485,285,400,520,18,30") == "accepted"
+}

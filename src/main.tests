@@ -198,6 +198,14 @@ test "a strut's tolerance that's out of range is refused by name" with scenarios
   )
 }
 
+test "a misspelled tolerance heading is refused by name" with scenarios {
+  check_run(
+    narrowed((14, 14), (334, 334), (451, 451), (19, 19)),
+    ["{columns},Tolerance %", "GS28-300-1400,710,410,1400,2000,28,80,5"],
+    refusal(`struts.csv: the heading "Tolerance %" looks like a misspelled tolerance_pct`),
+  )
+}
+
 // Changes one byte of a text, or truncates it there.
 fn damaged(text: Str, position: u16, new_byte: u8?) -> Text {
   var bytes = copy text.bytes
