@@ -50,7 +50,7 @@ Problem is Shown {
 }
 
 // A reader can't be expected to tell two names apart if they have the same key.
-fn Strut.name_key(self) -> Text { unicode.name_key(printf.replace_control_chars(@name)) }
+pub fn Strut.name_key(self) -> Text { unicode.name_key(printf.replace_control_chars(@name)) }
 
 // A report gives only a strut's name, so its design has to be safe with any strut of that name.
 spec fn has_clear_names(struts: [Strut]) -> Bool {
@@ -91,6 +91,16 @@ pub fn parse(text: Str) -> List<Strut> {
   }
 
   struts
+}
+
+// Keeps the first listing of each strut, in the catalog's order.
+pub fn without_repeats(struts: [Strut]) -> List<Strut> {
+  var firsts = List<Strut>(), seen = Set<Text>()
+  for strut in struts {
+    if seen.add(strut.name_key()) { firsts.push(strut) }
+  }
+
+  firsts
 }
 
 fn micrometers(tenths_of_mm: Int) -> Int { tenths_of_mm * (micrometers_per_mm / 10) }

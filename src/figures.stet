@@ -8,7 +8,7 @@ pub fn tenths(count: Int) -> Text {
 }
 
 // Returns a force in tenths of a newton, rounded away from zero.
-fn force_in_tenths(millinewtons: Int) -> Int {
+pub fn force_in_tenths(millinewtons: Int) -> Int {
   claim result.sign() == millinewtons.sign()
   claim millinewtons.abs() <= result.abs() * 100 < millinewtons.abs() + 100
 
