@@ -64,6 +64,22 @@ That picks another strut, and the report gains a third line and a section:
 
 Those new figures are the worst of any build, at any of the job's temperatures. The rest are for the marked holes and the catalog's push. There's also a warning if some build lets the stowed ramp fall by itself.
 
+## Stand-ins
+If the chosen strut is out of stock, `--stand-ins` says what else to order for the same holes.
+
+    ./ramp-struts --stand-ins examples/job.json examples/struts.csv
+
+The same report then ends with:
+
+    Stand-ins for the same holes
+      GS22-300-1000: up to 86.1 N, at -9°
+      GS22-250-800: up to 105.7 N, at -5°
+      GS18-250-600: up to 122.1 N, at -4°
+
+A stand-in has to be as safe as a design, wherever the drill lands. So a strut of the right length is still left out if it would enter the clear space, or wouldn't leave the lowered ramp held down by `hold_down_n`. Swap all of the ramp's struts together. The rest of the report is only about the chosen strut, and a stand-in may let the ramp rise or fall by itself at other angles, even when it's stowed.
+
+The force is the worst of any build at any of the job's temperatures, with the stand-in's own `tolerance_pct`. Five are shown at most, lightest first, and forces that print the same go in catalog order. A repeated strut is shown once, as it's first spelled. With no stand-in, the section says `None in this catalog.` With no design, the option changes nothing.
+
 ## How sure it is
 The checked angles are both ends of the swing and every whole degree between them. The proofs cover each whole percent of push. With no tolerances, a design has just one build.
 

@@ -1,4 +1,4 @@
-// ramp-struts [--step N] JOB CATALOG
+// ramp-struts [--step N] [--stand-ins] JOB CATALOG
 //
 // Reads the two files, searches for a design, and prints it or says why there's none.
 import cli
@@ -9,12 +9,14 @@ import ./job
 import ./obstacle
 import ./report
 import ./search
+import ./stand_ins
 
 // Places gas struts on a folding van ramp, so that it takes little hand force in any season.
 data Options {
   job: cli.File,          // the ramp and its mounting areas, as JSON
   catalog: cli.File,      // the struts to choose from, as CSV
   step: report.Step = 5,  // the degrees between the rows of the force table
+  stand_ins: Bool,        // also list other struts that are safe in the same holes
 }
 
 Options is cli.Cli { job as "JOB", catalog as "CATALOG" }
@@ -45,7 +47,13 @@ fn run(options: Options) {
     fail Failure.no_design("there's no safe design")
   }
 
-  print(report.text(design, options.step))
+  // It's all written at once, or the option could make `| head` end in a failed write.
+  var output = report.text(design, options.step)
+  if options.stand_ins {
+    output += "\n" + report.stand_in_list(stand_ins.lightest(design, struts))
+  }
+
+  print(output)
 }
 
 // Prints the message on standard error, with any control characters escaped, and returns the code.

@@ -198,11 +198,140 @@ test "a strut's tolerance that's out of range is refused by name" with scenarios
   )
 }
 
+// Returns the example, with room for only the holes that it gets.
+fn fixed_holes() -> Job { narrowed((14, 14), (334, 334), (451, 451), (19, 19)) }
+
+fn check_stand_ins_run(ramp: Job, catalog_lines: [Str], expected: CommandResult) {
+  with_files(json.encode(ramp), catalog_lines.join("\n"), () => {
+    expect run_command("--stand-ins --step 45 job.json struts.csv") == expected
+  })
+}
+
 test "a misspelled tolerance heading is refused by name" with scenarios {
-  check_run(
-    narrowed((14, 14), (334, 334), (451, 451), (19, 19)),
-    ["{columns},Tolerance %", "GS28-300-1400,710,410,1400,2000,28,80,5"],
-    refusal(`struts.csv: the heading "Tolerance %" looks like a misspelled tolerance_pct`),
+  struts = ["{columns},Tolerance %", "GS28-300-1400,710,410,1400,2000,28,80,5"]
+  refused = refusal(`struts.csv: the heading "Tolerance %" looks like a misspelled tolerance_pct`)
+  check_run(fixed_holes(), struts, refused)
+  check_stand_ins_run(fixed_holes(), struts, refused)
+}
+
+// Checks the report without the option, and that the option adds just a section with these lines.
+fn check_stand_ins(ramp: Job, catalog_lines: [Str], plain_report: Str, lines: [Str]) {
+  check_run(ramp, catalog_lines, CommandResult { stdout: plain_report })
+  stdout = "{plain_report}\nStand-ins for the same holes\n  {lines.join("\n  ")}\n"
+  check_stand_ins_run(ramp, catalog_lines, CommandResult { stdout })
+}
+
+const fixed_marks_report: Str = embed "golden/fixed_marks.txt"
+
+test "the stand-ins are the other struts that fit, lightest first" with scenarios {
+  struts = [
+    columns,
+    "GS18-200-600,485,285,600,780,18,40",
+    "GS22-300-1000,695,395,1000,1350,22,60",
+    "GS28-300-1400,710,410,1400,2000,28,80",
+    "GS28-320-1200,745,425,1200,1710,28,80",
+    "GS28-300-1200,710,410,1200,1710,28,80",
+  ]
+
+  check_stand_ins(fixed_holes(), struts, exact_strut_report, [
+    "GS28-300-1200: up to 65.1 N, at -12.5°",
+    "GS22-300-1000: up to 86.1 N, at -9°",
+  ])
+}
+
+test "five stand-ins are shown, each once, with ties in the catalog's order" with scenarios {
+  struts = [
+    columns,
+    "Light,695,395,500,680,22,40",
+    "GS28-300-1400,710,410,1400,2000,28,80",
+    "Zenith,710,410,1250,1780,28,80",
+    "GS22-300-1000,695,395,1000,1350,22,60",
+    "Acme,710,410,1250,1780,22,80",
+    "ZENITH,710,410,1250,1780,28,80",
+    "GS28-300-1400,710,410,1400,2000,28,80",
+    "GS22-300-800,695,395,800,1080,22,50",
+    "GS28-300-1200,710,410,1200,1710,28,80",
+  ]
+
+  check_stand_ins(fixed_holes(), struts, exact_strut_report, [
+    "Zenith: up to 60.9 N, at -12.5°",
+    "Acme: up to 60.9 N, at -12.5°",
+    "GS28-300-1200: up to 65.1 N, at -12.5°",
+    "GS22-300-1000: up to 86.1 N, at -9°",
+    "GS22-300-800: up to 101.7 N, at -6°",
+  ])
+}
+
+test "a stand-in's force is that of its worst build, with its own tolerance" with scenarios {
+  ramp = Job {
+    ..narrowed((56, 60), (277, 281), (366, 370), (1, 5)),
+    drill_tolerance_mm: 2,
+    gas_loss_pct: 10,
+  }
+
+  struts = [
+    "{columns},tolerance_pct",
+    "GS18-200-500,485,285,500,650,18,40,5",
+    "Loose,505,285,520,680,18,40,15",
+    "GS18-220-600,505,285,600,780,18,40,5",
+    "Exact,505,285,520,680,18,40,",
+  ]
+
+  check_stand_ins(ramp, struts, fixed_marks_report, [
+    "Exact: up to 84.3 N, at -12.5°",
+    "Loose: up to 98.3 N, at -8°",
+  ])
+}
+
+test "the section says so if there's no stand-in" with scenarios {
+  struts = [columns, "GS18-200-600,485,285,600,780,18,40", "GS28-300-1400,710,410,1400,2000,28,80"]
+
+  check_stand_ins(fixed_holes(), struts, exact_strut_report, ["None in this catalog."])
+}
+
+test "a stand-in's tolerance counts even if the chosen strut has none" with scenarios {
+  struts = [
+    "{columns},tolerance_pct,length_tolerance_mm",
+    "GS28-300-1400,710,410,1400,2000,28,80,,2",
+    "GS28-300-1200,710,410,1200,1710,28,80,5,2",
+  ]
+
+  check_stand_ins(fixed_holes(), struts, exact_strut_report, [
+    "GS28-300-1200: up to 70.1 N, at -12.5°",
+  ])
+}
+
+test "a strut that would lift the ramp or enter the wheelchair's bay isn't offered" with scenarios {
+  struts = [
+    columns,
+    "GS28-300-1400,710,410,1400,2000,28,80",
+    "Strong,710,410,1600,2280,28,80",
+    "Thick,710,410,1300,1850,100,80",
+  ]
+
+  check_stand_ins(fixed_holes(), struts, exact_strut_report, ["None in this catalog."])
+}
+
+test "a stand-in's name can't forge a line" with scenarios {
+  struts = [
+    columns,
+    "GS28-300-1400,710,410,1400,2000,28,80",
+    "\"a\nb\u{1b}\",710,410,1200,1710,28,80",
+  ]
+
+  line = "a\u{fffd}b\u{fffd}: up to 65.1 N, at -12.5°"
+  check_stand_ins(fixed_holes(), struts, exact_strut_report, [line])
+}
+
+test "with no design, asking for stand-ins changes nothing" with scenarios {
+  check_stand_ins_run(
+    fixed_holes(),
+    [columns, "GS18-200-600,485,285,600,780,18,40"],
+    CommandResult {
+      exit_code: 1,
+      stdout: "GS18-200-600  bottoms out or overextends, wherever it's mounted\n",
+      stderr: "ramp-struts: there's no safe design\n",
+    },
   )
 }
 

@@ -1,4 +1,4 @@
-// What the workshop reads. It's made from a Design alone, so it can't show an unchecked placement.
+// What the workshop reads. It's made from Designs alone, so it can't show an unchecked placement.
 import printf
 import unicode
 import ./balance { Motion }
@@ -8,6 +8,7 @@ import ./figures { celsius, degrees, hand_force }
 import ./geometry { Angle }
 import ./job { Celsius, is_checked }
 import ./safety { Design }
+import ./stand_ins { StandIn }
 import ./swing { Stretch }
 import ./worst { Handling }
 
@@ -23,6 +24,16 @@ pub fn text(design: Design, step: Step) -> Text {
 
   parts += [self_motion(design), force_curves(design), force_table(design, step)]
   parts.join("\n")
+}
+
+pub fn stand_in_list(found: [StandIn]) -> Text {
+  lines: List<Text> = found.map(one => {
+    (force, angle) = (hand_force(one.handling.force), degrees(one.handling.hardest_angle))
+    "{printf.replace_control_chars(one.strut().name)}: up to {force} N, at {angle}"
+  })
+
+  body = if lines.is_empty() { "None in this catalog." } else { lines.join("\n") }
+  section("Stand-ins for the same holes", body)
 }
 
 fn section(title: Str, body: Str) -> Text {
