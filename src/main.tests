@@ -335,6 +335,25 @@ test "with no design, asking for stand-ins changes nothing" with scenarios {
   )
 }
 
+test "the option only adds stand-ins, and they're the ones that the model finds" (seed: u32)
+    with scenarios {
+  set_time_limit(120s)
+  scene = scenes.with_similar_struts(each(scenes.small(seed), scenes.with_tolerances(seed)), seed)
+  with_files(scene.job_json(), scene.catalog_csv(), () => {
+    plain = run_command("job.json struts.csv")
+    output = run_command("--stand-ins job.json struts.csv")
+    if plain.exit_code == 1 {
+      expect output == plain
+      return
+    }
+
+    added = output.stdout.trim_prefix(plain.stdout)
+    expect plain.exit_code == 0 and output == CommandResult { stdout: plain.stdout + added }
+    printed = Printout.read(plain.stdout, scene.job, scene.struts)
+    expect printed.check_stand_ins(added, scene.struts) succeeds
+  })
+}
+
 // Changes one byte of a text, or truncates it there.
 fn damaged(text: Str, position: u16, new_byte: u8?) -> Text {
   var bytes = copy text.bytes

@@ -32,6 +32,31 @@ pub fn with_tolerances(seed: u32) -> Scene {
   draw(edit rng, tolerances)
 }
 
+// Adds struts that are much like the scene's own, so that some fit the same holes and some just
+// don't. A few are repeats.
+pub fn with_similar_struts(take scene: Scene, seed: u32) -> Scene {
+  var rng = random.new(~u64(seed))
+  for i in 0..14 {
+    var strut = rng.choice(scene.struts) else panic("a scene has struts")
+    strut.name = if i % 5 == 4 { strut.name.upper_ascii() } else { "similar-{i}" }
+    match i % 5 {
+      0 => strut.compressed_n =
+        max(strut.extended_n, strut.compressed_n * between(edit rng, 80, 110) / 100)
+      1 => strut.diameter_mm = Diameter.units(between(edit rng, 1, 400))
+      2 => strut.extended_mm = Length.units(
+        max(strut.compressed_mm.units + 1, strut.extended_mm.units + between(edit rng, -20, 40))
+      )
+      3 => strut.tolerance_pct = between(edit rng, 0, min(strut.tolerance() + 2, 25))
+      else => {}
+    }
+
+    scene.struts.push(strut)
+  }
+
+  rng.shuffle(edit scene.struts)
+  scene
+}
+
 // Many landings get a short swing, so that trying them all stays quick.
 table widest_swing(drill_tolerance: Int) -> Int {
   0    => 1300

@@ -21,7 +21,8 @@ awk 'BEGIN {
       print stroke "/" force "," 2 * stroke + 90 "," stroke + 90 "," force "," force * 1.5 ",22,40"
 }' > struts.csv
 
-"$PROGRAM" job.json struts.csv > out
+"$PROGRAM" --stand-ins job.json struts.csv > out
+[ "$(grep -c ': up to ' out)" = 5 ] || { echo "expected five stand-ins"; exit 1; }
 
 awk '
   function abs(value) { return value < 0 ? -value : value }

@@ -24,14 +24,21 @@ fn check(program: system.Setting, scene: Scene, step: Int, spacing: Int) -> Bool
   io.save("struts.csv", scene.catalog_csv(), durable: false)
   run = exec.run("{program} --step {step} job.json struts.csv", timeout: 60s)
   output = run.unchecked_output.utf8_lossy()
+  rerun = exec.run("{program} --stand-ins --step {step} job.json struts.csv", timeout: 60s)
+  longer = rerun.unchecked_output.utf8_lossy()
+  added = longer.strip_prefix(output)
+    else fail Mismatch { expected: "the same report with stand-ins" }
+  confirm(rerun.status == run.status, "the same exit code with stand-ins")
   match run.status {
     :exited(0) => {
       printed = Printout.read(output, scene.job, scene.struts)
       printed.check(step)
+      _ = printed.check_stand_ins(added, scene.struts)
       rivals.check_design(scene, printed, spacing)
       true
     }
     :exited(1) => {
+      confirm(added.is_empty(), "no stand-ins without a design")
       rivals.check_refusal(scene, output, spacing)
       false
     }

@@ -22,7 +22,7 @@ pub data Forces { raising: Estimate, lowering: Estimate, holding: Estimate }
 // How to judge a placement that's within the program's rounding of a limit.
 pub type Doubt = refuse | allow
 
-pub type Model { job: Job, strut: Strut, pub readonly poses: List<Pose> }
+pub type Model { job: Job, pub readonly strut: Strut, pub readonly poses: List<Pose> }
 
 data Vector { x: F64, y: F64 }
 

@@ -149,10 +149,14 @@ pub fn Printout.worst_build(self) -> Estimate { @ramp.peak(pose => @worst_build_
 // Returns the worst force of any build.
 fn Printout.check_worst_build(self, line: Str) -> Estimate {
   printed = numbers(line, "Within the tolerances it can reach # N, at #°.")
+  @check_worst_figures(line, printed[0], printed[1])
+}
+
+fn Printout.check_worst_figures(self, line: Str, force: Int, angle: Int) -> Estimate {
   worst = @worst_build()
-  hardest = @ramp.poses.first_where(pose => pose.angle == printed[1])
+  hardest = @ramp.poses.first_where(pose => pose.angle == angle)
     else fail Mismatch { expected: "a checked angle in '{line}'" }
-  confirm(is_rounded_outward(printed[0], worst), "a worst build of {worst}")
+  confirm(is_rounded_outward(force, worst), "a worst build of {worst}")
   confirm(@worst_build_at(hardest).high >= worst.low, "another angle in '{line}'")
   worst
 }
@@ -309,4 +313,51 @@ fn Printout.check_row(self, line: Str, pose: Pose) {
   for i, force in [cold.raising, cold.lowering, hot.raising, hot.lowering, unaided.raising] {
     confirm(is_rounded_outward(row[2 + i], force), "a force of {force} in '{line}'")
   }
+}
+
+// `added` is what --stand-ins puts after the report. A repeated name may differ only in ASCII case.
+// Returns how many stand-ins are shown.
+pub fn Printout.check_stand_ins(self, added: Str, struts: [Strut]) -> Int {
+  body = added.strip_prefix("\nStand-ins for the same holes\n  ")
+    else fail Mismatch { expected: "the same report, and then a section on stand-ins" }
+  var others = List<Strut>()
+  var names: List<Text> = [@ramp.strut.name.lower_ascii()]
+  for strut in struts {
+    if not names.has(strut.name.lower_ascii()) { others.push(strut) }
+    names.push(strut.name.lower_ascii())
+  }
+
+  var ranks = List<Rank>()
+  if body != "None in this catalog.\n" {
+    ranks = body.lines().map(line => @check_stand_in(line, others))
+  }
+
+  confirm(ranks.size <= 5 and ranks.is_sorted(), "at most five stand-ins, in order")
+  for position, strut in others {
+    times = ranks.count(rank => rank.1 == position)
+    confirm(times <= 1, "{strut.name} just once")
+    swapped = @with_strut(strut)
+    if times == 1 or swapped.ramp.first_broken_rule(@holes, :refuse) is not none { continue }
+    force = outward(swapped.worst_build().high * 10.0).to_int() else panic("a force is finite")
+    confirm(ranks.size == 5 and ranks[4] < (force, position), "{strut.name} as a stand-in")
+  }
+
+  ranks.size
+}
+
+// A stand-in's printed force in tenths, and its position in the catalog.
+type Rank = (Int, Int)
+
+fn Printout.with_strut(self, strut: Strut) -> Printout {
+  Printout { ..self, ramp: Model(@job, strut) }
+}
+
+fn Printout.check_stand_in(self, line: Str, others: [Strut]) -> Rank {
+  position = others.find_where(strut => line.trim().starts_with("{strut.name}:"))
+    else fail Mismatch { expected: "another strut, as it's first spelled, in '{line}'" }
+  printed = numbers(line, "{others[position].name}: up to # N, at #°")
+  swapped = @with_strut(others[position])
+  confirm(swapped.ramp.first_broken_rule(@holes, :allow) is none, "a safe strut in '{line}'")
+  _ = swapped.check_worst_figures(line, printed[0], printed[1])
+  (printed[0], position)
 }
