@@ -80,10 +80,12 @@ A stand-in has to be as safe as a design, wherever the drill lands. So a strut o
 
 The force is the worst of any build at any of the job's temperatures, with the stand-in's own `tolerance_pct`. Five are shown at most, lightest first, and forces that print the same go in catalog order. A repeated strut is shown once, as it's first spelled. With no stand-in, the section says `None in this catalog.` With no design, the option changes nothing.
 
+Every build of every strut that fits is worked out. Each of those struts adds about 0.05 s with a drill tolerance of 2 mm, and about a second with 5 mm.
+
 ## How sure it is
 The checked angles are both ends of the swing and every whole degree between them. The proofs cover each whole percent of push. With no tolerances, a design has just one build.
 
-**Checked on every run.** A design is printed only if it passes a safety check. It's proved that a placement passes if and only if every build of it keeps these rules:
+**Checked on every run.** A design or a stand-in is printed only if it passes a safety check. It's proved that a placement passes if and only if every build of it keeps these rules:
 - Both holes are whole millimeters, inside a mounting area, and one area has all of a hole's landings.
 - The strut doesn't bottom out, overextend or use its stroke margin, at any checked angle.
 - No point of the strut's center line touches the clear space, grown on each side by half the strut's thickness, at any checked angle.
@@ -97,6 +99,8 @@ The checked angles are both ends of the swing and every whole degree between the
 - The force within the tolerances is the largest of any build, and its angle is the lowest at which a build needs it. No build rises by itself below the angle that's given, or falls above the other, and some build does at each. If one says "never", no build does.
 - No build has less spare stroke, or less of a moment holding it down, than is worked out for the tolerances. That some build has that little is only tested.
 - The design is for the given job, with a strut from the catalog. Struts that share a name in an accepted catalog have the same figures.
+- A stand-in is a strut from the catalog that doesn't share the chosen one's name, and keeps the rules above for the same job and holes. No build of it needs more than its calculated force, and some build needs that much at the angle that's given.
+- There are five stand-ins at most, lightest first by their rounded forces. Another strut that's safe in those holes is left out only if there are five that are no heavier.
 
 **Where the proofs stop.** They go by the calculated positions and forces, which are rounded to a micrometer and a millinewton. They take as given the turning of a point by an angle, the formulas for the weight, the push, the lever arm and friction, and how those add up to a hand force for all the struts on a given day. They begin after the files are read, and end before the numbers become text. They don't show that a run finishes, or that it can't crash.
 
@@ -104,6 +108,7 @@ The checked angles are both ends of the swing and every whole degree between the
 - The positions and forces, against worked examples and the model.
 - The printed holes, margins, angles, charts and table. They're read back from the report and worked out again, on small random jobs, at the ends of the ranges, and for the built program on 190 random jobs of a real size, 40 of them with tolerances.
 - That no safe design is more than 0.1 N lighter, that "no safe design" is said only when there's none, and the reasons for it. Small random jobs are compared with trying every pair of holes. On those of a real size, the model tries holes 15 mm apart, and every pair within 8 mm of the printed one.
+- That `--stand-ins` leaves the rest of the report and the exit code alone, that a repeated strut is shown once as it's first spelled, that ties go in catalog order, and the section's printed figures. They're checked on the same kinds of random jobs.
 - That the 0.05 N·m covers rounding, on random jobs of a real size. It may not for struts far stronger or stiffer than a van's.
 - That jobs without tolerances keep the designs that they had before, on the example and ten random jobs.
 - Reading the files, and the exit codes.

@@ -95,8 +95,18 @@ pub fn parse(text: Str) -> List<Strut> {
 
 // Keeps the first listing of each strut, in the catalog's order.
 pub fn without_repeats(struts: [Strut]) -> List<Strut> {
+  claim every first in result { struts.has(first) }
+  claim every strut in struts {
+    any first in result { first.name_key() == strut.name_key() }
+  }
+
   var firsts = List<Strut>(), seen = Set<Text>()
-  for strut in struts {
+  for at, strut in struts {
+    invariant every earlier in struts[..at] { seen.has(earlier.name_key()) }
+    invariant every key in seen {
+      any first in firsts { first.name_key() == key }
+    }
+
     if seen.add(strut.name_key()) { firsts.push(strut) }
   }
 

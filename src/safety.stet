@@ -93,7 +93,7 @@ spec fn keeps_every_rule(job: Job, landing: Placement) -> Bool {
     and never_rises_when_lowered(job, landing)
 }
 
-spec fn is_safe(job: Job, marked: Placement) -> Bool {
+pub spec fn is_safe(job: Job, marked: Placement) -> Bool {
   has_holes_in_areas(job, marked, job.drill_tolerance_mm) and every landing: Placement {
     if is_landing(job, marked, landing) { keeps_every_rule(job, landing) }
   }

@@ -107,7 +107,7 @@ fn all_extremes(design: Design, angle: Angle) -> List<Extremes> {
   extremes
 }
 
-spec fn needs_at_most(design: Design, angle: Angle, force: Int) -> Bool {
+pub spec fn needs_at_most(design: Design, angle: Angle, force: Int) -> Bool {
   every needed: HandForces {
     if can_need(design, angle, needed) {
       needed.raising.abs() <= force and needed.lowering.abs() <= force
