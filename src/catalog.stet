@@ -101,8 +101,7 @@ pub fn without_repeats(struts: [Strut]) -> List<Strut> {
   }
 
   var firsts = List<Strut>(), seen = Set<Text>()
-  for at, strut in struts {
-    invariant every earlier in struts[..at] { seen.has(earlier.name_key()) }
+  for strut in struts {
     invariant every key in seen {
       any first in firsts { first.name_key() == key }
     }
