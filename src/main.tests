@@ -354,6 +354,13 @@ test "the option only adds stand-ins, and they're the ones that the model finds"
   })
 }
 
+const falling_report: Str = embed "golden/falls_when_stowed.txt"
+
+test "a job without tolerances is warned that the stowed ramp can fall" with scenarios {
+  ramp = narrowed((-40, -40), (251, 251), (427, 427), (-10, -10))
+  check_run(ramp, catalog_csv.lines(), CommandResult { stdout: falling_report })
+}
+
 // Changes one byte of a text, or truncates it there.
 fn damaged(text: Str, position: u16, new_byte: u8?) -> Text {
   var bytes = copy text.bytes
