@@ -91,6 +91,11 @@ pub fn unaided_forces(job: Job, angle: Angle) -> HandForces {
   at_handle(job, weight_moment(job, angle), hinge_friction(job))
 }
 
+pub fn worst_unaided_force(job: Job) -> Int {
+  job.checked_angles().map(angle => unaided_forces(job, angle).largest()).max()
+    else panic("both ends of the swing are checked")
+}
+
 fn at_handle(job: Job, net: Int, friction: Int) -> HandForces {
   HandForces {
     raising: (net + friction) / handle_arm(job),

@@ -55,28 +55,19 @@ fn hardest_angle(design: Design) -> Angle {
 fn summary(design: Design, handling: Handling) -> Text {
   job = design.job
   as_marked = swing.worst_force(design)
-  unaided = job.checked_angles().map(angle => balance.unaided_forces(job, angle).largest()).max()
-    else panic("both ends of the swing are checked")
+  unaided = balance.worst_unaided_force(job)
   var lines: List<Text> = [
     "Fit {job.strut_count} × {printf.replace_control_chars(design.placement.strut.name)}.",
     "The worst hand force is {hand_force(as_marked)} N, at {degrees(hardest_angle(design))}."
       + " Without struts it's {hand_force(unaided)} N.",
   ]
 
-  has_tolerances = builds.can_differ(job, design.placement.strut)
-  if has_tolerances {
+  if builds.can_differ(job, design.placement.strut) {
     (force, angle) = (hand_force(handling.force), degrees(handling.hardest_angle))
     lines.push("Within the tolerances it can reach {force} N, at {angle}.")
   }
 
-  if handling.force >= unaided {
-    lines.push("Warning: the ramp is no lighter with these struts.")
-  }
-
-  if has_tolerances and handling.falls_up_to == job.stowed() {
-    lines.push("Warning: the stowed ramp can fall by itself.")
-  }
-
+  for warning in handling.warnings { lines.push(warning.line) }
   lines.join("\n") + "\n"
 }
 

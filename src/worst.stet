@@ -6,11 +6,18 @@ import ./geometry { Angle }
 import ./job { Celsius, Job, is_checked }
 import ./safety { Design }
 
+// What the workshop has to know about a design, though it keeps every rule.
+pub table Warning   | line: Str {
+  no_lighter        | "Warning: the ramp is no lighter with these struts."
+  falls_when_stowed | "Warning: the stowed ramp can fall by itself."
+}
+
 pub data Handling {
   force: Int,  // This is what the search makes small.
   hardest_angle: Angle,
   rises_from: Angle?,
   falls_up_to: Angle?,
+  warnings: List<Warning>,
 }
 
 // The stroke that's left at each end, and what holds the lowered ramp down without friction.
@@ -175,13 +182,22 @@ pub fn handling(design: Design) -> Handling {
     }
   }
 
+  claim result.warnings.has(:falls_when_stowed)
+    == some_build_falls(design, design.job.stowed_deg.units)
+
   swing = design.job.checked_angles().map(angle => at(design, angle))
   hardest = swing.max_by(one => one.force) else panic("both ends of the swing are checked")
+  falls_up_to = swing.last_where(one => one.can_fall)?.angle
+  var warnings = List<Warning>()
+  if hardest.force >= balance.worst_unaided_force(design.job) { warnings.push(:no_lighter) }
+  has_tolerances = builds.can_differ(design.job, design.placement.strut)
+  if has_tolerances and falls_up_to == design.job.stowed() { warnings.push(:falls_when_stowed) }
   Handling {
     force: hardest.force,
     hardest_angle: hardest.angle,
     rises_from: swing.first_where(one => one.can_rise)?.angle,
-    falls_up_to: swing.last_where(one => one.can_fall)?.angle,
+    falls_up_to,
+    warnings,
   }
 }
 

@@ -101,12 +101,16 @@ fn outward(value: F64) -> F64 {
 
 fn Printout.worst_force(self) -> Estimate { @ramp.peak(pose => @ramp.worst_force_at(@holes, pose)) }
 
+fn Printout.unaided_force(self) -> Estimate {
+  @ramp.peak(pose => @ramp.unaided_forces(pose).largest())
+}
+
 // Returns the angle that's said to be the hardest.
 fn Printout.check_summary(self) -> Int {
   lines = @lines(:summary)
   printed = numbers(lines[1], "The worst hand force is # N, at #°. Without struts it's # N.")
   worst = @worst_force()
-  unaided = @ramp.peak(pose => @ramp.unaided_forces(pose).largest())
+  unaided = @unaided_force()
   hardest = @ramp.poses.first_where(pose => pose.angle == printed[1])
     else fail Mismatch { expected: "the hardest angle to be a checked one" }
   confirm(is_rounded_outward(printed[0], worst), "a worst force of {worst}")
@@ -114,24 +118,31 @@ fn Printout.check_summary(self) -> Int {
   confirm(is_rounded_outward(printed[2], unaided), "{unaided} without struts")
 
   if @tolerances is none {
-    check_warning(lines[2..], worst, unaided)
+    @check_warnings(lines[2..], worst)
   } else {
+    @check_warnings(lines[3..], @check_worst_build(lines[2]))
     can_fall = @last_fall() == @job.stowed_deg.units
-    warns = lines.last() == "Warning: the stowed ramp can fall by itself."
-    confirm(warns == can_fall, "a warning just if the stowed ramp can fall")
-    end = if warns { lines.size - 1 } else { lines.size }
-    check_warning(lines[3..end], @check_worst_build(lines[2]), unaided)
+    confirm(lines.has(fall_warning) == can_fall, "a warning just if the stowed ramp can fall")
   }
 
   hardest.angle
 }
 
-fn check_warning(lines: [Text], worst: Estimate, unaided: Estimate) {
-  if lines == ["Warning: the ramp is no lighter with these struts."] {
-    confirm(worst.high >= unaided.low, "no warning")
+const no_lighter_warning = "Warning: the ramp is no lighter with these struts."
+const fall_warning = "Warning: the stowed ramp can fall by itself."
+
+// The lines have to be just the warnings that are due, given the force of the worst build.
+fn Printout.check_warnings(self, lines: [Text], worst: Estimate) {
+  both: List<Text> = [no_lighter_warning, fall_warning]
+  confirm(lines == both.filter(warning => lines.has(warning)), "nothing but warnings, in order")
+  if lines.has(no_lighter_warning) {
+    confirm(worst.high >= @unaided_force().low, "no warning that it's no lighter")
   } else {
-    confirm(lines.is_empty() and worst.low < unaided.high, "a warning just if it's no lighter")
+    confirm(worst.low < @unaided_force().high, "a warning that it's no lighter")
   }
+
+  stowed = @ramp.poses[@ramp.poses.size - 1]
+  @check_first_motion(:falls, [stowed], if lines.has(fall_warning) { stowed.angle } else { none })
 }
 
 fn Printout.forces_of_builds(self, pose: Pose) -> List<Forces> {
