@@ -13,9 +13,10 @@ A *build* of a design is any whole-millimeter landing of both holes within `dril
 5. The printed forces and angles are those of the printed holes and strut, and the worst hand force is never understated.
 6. No build is worse than the report's figures for the tolerances say.
 7. No safe design's worst build is noticeably lighter to use than the printed one's, and the workshop is told that there's no design only when there's none.
-8. A job and catalog without tolerances get the same answer as before there were any, unless a heading is refused as a misspelled `tolerance_pct`.
+8. A job and catalog without tolerances get the same answer as before there were any, apart from their warnings, unless a heading is refused as a misspelled `tolerance_pct`.
 9. `--stand-ins` never changes the design, the rest of the report or the exit code.
 10. A stand-in's hand force is never understated.
+11. A design is warned that the stowed ramp can fall if and only if some build of it can.
 
 ## Other rules
 - The ramp is one rigid piece. One with two leaves is entered as it's lifted, with its leaves folded together.

@@ -14,6 +14,11 @@ The report begins:
       Van   sill bracket      x   14 mm      y  334 mm
       Ramp  side rail     along  451 mm  above   19 mm
 
+The opening lines end with whichever of these apply, with or without tolerances:
+
+    Warning: the ramp is no lighter with these struts.
+    Warning: the stowed ramp can fall by itself.
+
 Add `--step 1` for a row of forces at every degree. The exit code is 0 for a design, 1 if there's no safe one (each strut's reason is printed), and 2 for a mistake in the input. Most jobs take under a second, or up to about ten with a drill tolerance of 5 mm. Areas that are meters across can take minutes, and so can a strut that's thinner than the drill's play. There's no time limit.
 
 ## The job
@@ -62,7 +67,7 @@ That picks another strut, and the report gains a third line and a section:
       It can rise by itself from 43°.
       It can fall by itself up to 68°.
 
-Those new figures are the worst of any build, at any of the job's temperatures. The rest are for the marked holes and the catalog's push. There's also a warning if some build lets the stowed ramp fall by itself.
+Those new figures are the worst of any build, at any of the job's temperatures. The rest are for the marked holes and the catalog's push.
 
 ## Stand-ins
 If the chosen strut is out of stock, `--stand-ins` says what else to order for the same holes.

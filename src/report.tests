@@ -65,11 +65,12 @@ test "both warnings go by the worst build" {
   ]
 }
 
-test "a falling stowed ramp gets a warning only where there are tolerances" {
-  job = Job { ..plain_job(), stowed_deg: 80 }
-  expect summary_of(job, plain_placement()).lines().size == 2
-  expect summary_of(Job { ..job, gas_loss_pct: 1 }, plain_placement())
-    .contains("can fall by itself")
+// The plain ramp falls up to 89°, and stays put at 90°.
+test "a stowed ramp gets a warning just if it can fall, with tolerances or without" {
+  job = Job { ..plain_job(), gas_loss_pct: each(0, 1) }
+  expect not summary_of(job, plain_placement()).contains("Warning")
+  expect summary_of(Job { ..job, stowed_deg: each(80, 89) }, plain_placement())
+    .ends_with(".\nWarning: the stowed ramp can fall by itself.\n")
 }
 
 // The struts push through the hinge, and the weight's arm changes by less than a micrometer.

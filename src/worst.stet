@@ -190,8 +190,7 @@ pub fn handling(design: Design) -> Handling {
   falls_up_to = swing.last_where(one => one.can_fall)?.angle
   var warnings = List<Warning>()
   if hardest.force >= balance.worst_unaided_force(design.job) { warnings.push(:no_lighter) }
-  has_tolerances = builds.can_differ(design.job, design.placement.strut)
-  if has_tolerances and falls_up_to == design.job.stowed() { warnings.push(:falls_when_stowed) }
+  if falls_up_to == design.job.stowed() { warnings.push(:falls_when_stowed) }
   Handling {
     force: hardest.force,
     hardest_angle: hardest.angle,
