@@ -361,6 +361,40 @@ test "a job without tolerances is warned that the stowed ramp can fall" with sce
   check_run(ramp, catalog_csv.lines(), CommandResult { stdout: falling_report })
 }
 
+fn stowed_at_80() -> Job {
+  Job { ..narrowed((20, 20), (335, 335), (444, 444), (39, 39)), stowed_deg: 80 }
+}
+
+const stowed_at_80_report: Str = embed "golden/stowed_at_80.txt"
+
+test "a stand-in that lets the stowed ramp fall gets a warning" with scenarios {
+  check_stand_ins(stowed_at_80(), catalog_csv.lines(), stowed_at_80_report, [
+    "GS22-300-1000: up to 86.0 N, at -12.5°",
+    "GS22-250-800: up to 105.1 N, at -9°",
+    "GS18-250-600: up to 121.6 N, at -6°",
+    "  Warning: the stowed ramp can fall by itself.",
+  ])
+}
+
+test "a stand-in's warnings go by its own tolerance, and it can have both" with scenarios {
+  struts = [
+    "{columns},tolerance_pct",
+    "GS28-300-1400,710,410,1400,2000,28,80,",
+    "Exact,595,345,800,1080,22,50,0",
+    "Loose,595,345,800,1080,22,50,25",
+    "Flat,695,395,50,70,22,90,0",
+  ]
+
+  check_stand_ins(stowed_at_80(), struts, stowed_at_80_report, [
+    "Exact: up to 105.1 N, at -9°",
+    "Loose: up to 120.5 N, at -6°",
+    "  Warning: the stowed ramp can fall by itself.",
+    "Flat: up to 166.4 N, at -1°",
+    "  Warning: the ramp is no lighter with these struts.",
+    "  Warning: the stowed ramp can fall by itself.",
+  ])
+}
+
 // Changes one byte of a text, or truncates it there.
 fn damaged(text: Str, position: u16, new_byte: u8?) -> Text {
   var bytes = copy text.bytes
