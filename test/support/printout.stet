@@ -340,7 +340,7 @@ pub fn Printout.check_stand_ins(self, added: Str, struts: [Strut]) -> Int {
 
   var ranks = List<Rank>()
   if body != "None in this catalog.\n" {
-    ranks = body.lines().map(line => @check_stand_in(line, others))
+    ranks = entries(body).map(entry => @check_stand_in(entry.line, entry.warnings, others))
   }
 
   confirm(ranks.size <= 5 and ranks.is_sorted(), "at most five stand-ins, in order")
@@ -356,6 +356,22 @@ pub fn Printout.check_stand_ins(self, added: Str, struts: [Strut]) -> Int {
   ranks.size
 }
 
+// A stand-in's line, and those that are indented under it.
+data Entry { line: Text, warnings: List<Text> = [] }
+
+fn entries(body: Str) -> List<Entry> {
+  var found = List<Entry>()
+  for line in body.lines() {
+    if line.strip_prefix("    ") is some(warning) and edit found.last() is some(entry) {
+      entry.warnings.push(warning)
+    } else {
+      found.push(Entry { line })
+    }
+  }
+
+  found
+}
+
 // A stand-in's printed force in tenths, and its position in the catalog.
 type Rank = (Int, Int)
 
@@ -363,12 +379,12 @@ fn Printout.with_strut(self, strut: Strut) -> Printout {
   Printout { ..self, ramp: Model(@job, strut) }
 }
 
-fn Printout.check_stand_in(self, line: Str, others: [Strut]) -> Rank {
+fn Printout.check_stand_in(self, line: Str, warnings: [Text], others: [Strut]) -> Rank {
   position = others.find_where(strut => line.trim().starts_with("{strut.name}:"))
     else fail Mismatch { expected: "another strut, as it's first spelled, in '{line}'" }
   printed = numbers(line, "{others[position].name}: up to # N, at #°")
   swapped = @with_strut(others[position])
   confirm(swapped.ramp.first_broken_rule(@holes, :allow) is none, "a safe strut in '{line}'")
-  _ = swapped.check_worst_figures(line, printed[0], printed[1])
+  swapped.check_warnings(warnings, swapped.check_worst_figures(line, printed[0], printed[1]))
   (printed[0], position)
 }
