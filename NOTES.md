@@ -1,7 +1,7 @@
 # Notes
 
 ## Open questions
-- **Is it right to leave out a stand-in that's the right length, but unsafe?** The ticket asks only that it keep the stroke margin. But a thicker strut can enter the clear space, and a stronger one can lift the lowered ramp, against rules 2 and 3. So a stand-in has to pass the same check as a design, and one that fails is left out without a word. That includes one that holds the ramp down, but by less than the job's `hold_down_n`. The alternative is to name such struts apart, as ones not to order.
+None.
 
 ## Rules that must always hold
 A *build* of a design is any whole-millimeter landing of both holes within `drill_tolerance_mm` of their marks, with any push that `tolerance_pct` and `gas_loss_pct` allow. A stand-in in the printed holes has builds too, and rules 1 to 3 cover them.
@@ -16,7 +16,7 @@ A *build* of a design is any whole-millimeter landing of both holes within `dril
 8. A job and catalog without tolerances get the same answer as before there were any, apart from their warnings, unless a heading is refused as a misspelled `tolerance_pct`.
 9. `--stand-ins` never changes the design, the rest of the report or the exit code.
 10. A stand-in's hand force is never understated.
-11. A design is warned that the stowed ramp can fall if and only if some build of it can.
+11. A design or stand-in is warned that the stowed ramp can fall if and only if some build of it can.
 
 ## Other rules
 - The ramp is one rigid piece. One with two leaves is entered as it's lifted, with its leaves folded together.
@@ -34,6 +34,6 @@ A *build* of a design is any whole-millimeter landing of both holes within `dril
 - The same files always give the same design.
 - An unknown field in a job is an error, since it could be a misspelled margin. Extra columns in a catalog are ignored, but if it has no `tolerance_pct`, the first heading that contains `toler` in any case is refused. Spaces and tabs around a heading don't count.
 - A catalog may repeat a strut. Names that differ only in case, or in spaces at their ends, count as the same. So the chosen strut isn't its own stand-in under another spelling.
-- A stand-in gets no warnings, even if it's no lighter than no struts, or lets the stowed ramp fall.
+- A strut that's unsafe as a stand-in is left out without a word, even if it's only short of `hold_down_n`.
 - Each number has a range that's far wider than a ramp needs, such as 10 m either way for a position. One outside it is refused, with its name and range.
 - If a report or a list of reasons can't be written, as to a full disk or a closed pipe, the exit code is 3.

@@ -81,7 +81,10 @@ The same report then ends with:
       GS22-250-800: up to 105.7 N, at -5°
       GS18-250-600: up to 122.1 N, at -4°
 
-A stand-in has to be as safe as a design, wherever the drill lands. So a strut of the right length is still left out if it would enter the clear space, or wouldn't leave the lowered ramp held down by `hold_down_n`. Swap all of the ramp's struts together. The rest of the report is only about the chosen strut, and a stand-in may let the ramp rise or fall by itself at other angles, even when it's stowed.
+A stand-in has to be as safe as a design, wherever the drill lands. So a strut of the right length is still left out if it would enter the clear space, or wouldn't leave the lowered ramp held down by `hold_down_n`. Swap all of the ramp's struts together. The rest of the report is only about the chosen strut, and a stand-in may let the ramp rise or fall by itself at other angles. Under its line, each gets the warnings that it would get as the design in those holes. With a `stowed_deg` of 80, the example has:
+
+      GS18-250-600: up to 121.6 N, at -6°
+        Warning: the stowed ramp can fall by itself.
 
 The force is the worst of any build at any of the job's temperatures, with the stand-in's own `tolerance_pct`. Five are shown at most, lightest first, and forces that print the same go in catalog order. A repeated strut is shown once, as it's first spelled. With no stand-in, the section says `None in this catalog.` With no design, the option changes nothing.
 

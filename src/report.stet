@@ -27,10 +27,12 @@ pub fn text(design: Design, step: Step) -> Text {
 }
 
 pub fn stand_in_list(found: [StandIn]) -> Text {
-  lines: List<Text> = found.map(one => {
+  var lines = List<Text>()
+  for one in found {
     (force, angle) = (hand_force(one.handling.force), degrees(one.handling.hardest_angle))
-    "{printf.replace_control_chars(one.strut().name)}: up to {force} N, at {angle}"
-  })
+    lines.push("{printf.replace_control_chars(one.strut().name)}: up to {force} N, at {angle}")
+    for warning in one.handling.warnings { lines.push("  {warning.line}") }
+  }
 
   body = if lines.is_empty() { "None in this catalog." } else { lines.join("\n") }
   section("Stand-ins for the same holes", body)

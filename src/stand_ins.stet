@@ -5,7 +5,7 @@ import ./figures
 import ./geometry { Angle }
 import ./job { is_checked }
 import ./safety { Design }
-import ./worst { Handling, needs_at_most }
+import ./worst { Handling, needs_at_most, some_build_falls }
 
 const most_shown = 5
 
@@ -17,6 +17,8 @@ pub type StandIn { design: Design, pub readonly handling: Handling }
     if is_checked(@design.job, angle) { needs_at_most(@design, angle, @handling.force) }
   }
   claim not needs_at_most(@design, @handling.hardest_angle, @handling.force - 1)
+  claim @handling.warnings.has(:falls_when_stowed)
+    == some_build_falls(@design, @design.job.stowed_deg.units)
 
 pub fn StandIn.strut(self) -> read Strut { @design.placement.strut }
 fn StandIn.printed_force(self) -> Int { figures.force_in_tenths(@handling.force) }

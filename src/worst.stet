@@ -126,7 +126,7 @@ spec fn some_build_rises(design: Design, angle: Angle) -> Bool {
   any needed: HandForces { can_need(design, angle, needed) and needed.raising < 0 }
 }
 
-spec fn some_build_falls(design: Design, angle: Angle) -> Bool {
+pub spec fn some_build_falls(design: Design, angle: Angle) -> Bool {
   any needed: HandForces { can_need(design, angle, needed) and needed.lowering > 0 }
 }
 
