@@ -395,6 +395,28 @@ test "a stand-in's warnings go by its own tolerance, and it can have both" with 
   ])
 }
 
+// Returns the example's catalog with one more column, which has these cells.
+fn with_suppliers(cells: [Str], line_ending: Str) -> Text {
+  var text = "{columns},supplier{line_ending}"
+  for i, row in catalog_csv.lines()[1..] { text.add("{row},{cells[i]}{line_ending}") }
+  text
+}
+
+test "ditto marks that would swallow a strut are refused" with scenarios {
+  cells = ["Acme", "Acme", "Acme", "Acme", "Acme", "Acme", `"`, `"`]
+  with_files(job_json, with_suppliers(cells, "\n"), () => {
+    expect run_command("job.json struts.csv")
+      == refusal("struts.csv: a quoted cell holds a line break, on line 8")
+  })
+}
+
+test "quoted commas, doubled quotes and CRLF endings are accepted" with scenarios {
+  ramp = narrowed((-40, -40), (251, 251), (427, 427), (-10, -10))
+  (perth, ditto) = (`"Acme, Perth"`, `""""`)
+  cells = [perth, perth, perth, ditto, ditto, ditto, ditto, ditto]
+  check_run(ramp, [with_suppliers(cells, "\r\n")], CommandResult { stdout: falling_report })
+}
+
 // Changes one byte of a text, or truncates it there.
 fn damaged(text: Str, position: u16, new_byte: u8?) -> Text {
   var bytes = copy text.bytes
