@@ -96,3 +96,36 @@ test "other misspellings are ignored, and so is toler in a cell" {
   expect parse(with_columns([each("tol_pct", "tolrance_pct")]))[0].tolerance_pct == 0
   expect complaint("{catalog_csv}Tolerant,485,285,400,520,18,30") == "accepted"
 }
+
+// What people put in a column that the program ignores.
+table Remark    | cell: Str {
+  blank         | ""
+  word          | "Acme"
+  quoted_comma  | `"Acme, Perth"`
+  doubled_quote | `""""`
+  two_lines     | "\"Acme\nPerth\""
+  with_crlf     | "\"Acme\r\n\""
+  with_cr       | "\"\rPerth\""
+  ditto         | `"`
+  unclosed      | `"Acme`
+  inches        | `5"`
+}
+
+// Returns a catalog with a column of remarks, the first of which is its heading. The struts are
+// numbered from 1.
+fn with_remarks(remarks: [Remark], is_first_column: Bool, line_ending: Str) -> Text {
+  var text = ""
+  for i, remark in remarks {
+    row: Text = if i == 0 { catalog_csv.lines()[0] } else { "{i},485,285,400,520,18,30" }
+    text += if is_first_column { "{remark.cell},{row}" } else { "{row},{remark.cell}" }
+    text += line_ending
+  }
+
+  text
+}
+
+test "no row of an accepted catalog is lost" {
+  remarks = [each(Remark.all), each(Remark.all), each(Remark.all), :word]
+  struts = parse(with_remarks(remarks, each(false, true), each("\n", "\r\n"))) catch _ { return }
+  expect struts.map(strut => "{strut.name}") == ["1", "2", "3"]
+}
