@@ -13,10 +13,11 @@ A *build* of a design is any whole-millimeter landing of both holes within `dril
 5. The printed forces and angles are those of the printed holes and strut, and the worst hand force is never understated.
 6. No build is worse than the report's figures for the tolerances say.
 7. No safe design's worst build is noticeably lighter to use than the printed one's, and the workshop is told that there's no design only when there's none.
-8. A job and catalog without tolerances get the same answer as before there were any, apart from their warnings, unless a heading is refused as a misspelled `tolerance_pct`.
+8. Apart from warnings, a job and catalog without tolerances get the same answer as before there were any, unless the catalog is refused for a misspelled `tolerance_pct` or a line break in a cell.
 9. `--stand-ins` never changes the design, the rest of the report or the exit code.
 10. A stand-in's hand force is never understated.
 11. A design or stand-in is warned that the stowed ramp can fall if and only if some build of it can.
+12. No row of an accepted catalog is lost.
 
 ## Other rules
 - The ramp is one rigid piece. One with two leaves is entered as it's lifted, with its leaves folded together.
@@ -33,6 +34,7 @@ A *build* of a design is any whole-millimeter landing of both holes within `dril
 - If the best design is no lighter than the ramp without struts, it's still printed, with a warning.
 - The same files always give the same design.
 - An unknown field in a job is an error, since it could be a misspelled margin. Extra columns in a catalog are ignored, but if it has no `tolerance_pct`, the first heading that contains `toler` in any case is refused. Spaces and tabs around a heading don't count.
+- A line break in a cell is an LF or a CR. It's reported ahead of any mistake in a heading or a figure, but a quote that's never closed is refused as just that. Blank lines, and rows whose cells are all empty, are skipped.
 - A catalog may repeat a strut. Names that differ only in case, or in spaces at their ends, count as the same. So the chosen strut isn't its own stand-in under another spelling.
 - A strut that's unsafe as a stand-in is left out without a word, even if it's only short of `hold_down_n`.
 - Each number has a range that's far wider than a ramp needs, such as 10 m either way for a position. One outside it is refused, with its name and range.

@@ -42,6 +42,8 @@ Copy [examples/job.json](examples/job.json). Look at the van from the side, with
 ## The catalog
 Copy [examples/struts.csv](examples/struts.csv), whose figures are made up. A report gives only the strut's name, so struts with different figures need different names. Lengths are between the centers of the end fittings. `extended_n` and `compressed_n` are the gas's push at 20 °C, and `friction_n` is the seals' drag in either direction. The push is taken to be a straight line between those two, and in proportion to the absolute temperature. The ramp is taken to move slowly, on a level van, with no wind.
 
+No cell may hold a line break, even a heading or a cell in an ignored column, since two ditto marks (`"`) would make one cell of the row between them. Such a catalog is refused, with the line on which the first such cell begins. Quoted commas, doubled quotes and CRLF endings are accepted.
+
 An optional column, `tolerance_pct`, says how far a new strut's push may be from the catalog's, either way. It's a whole number up to 25, and a blank cell is 0. If there's no such column, a heading that contains `toler` in any case, such as `Tolerance %`, is refused as a misspelling. To keep one like `length_tolerance_mm`, add a `tolerance_pct` column, which may be blank. Other columns are ignored, so a misspelling without `toler`, such as `tol_pct` or `tolrance`, still leaves every strut at 0%.
 
 ## Tolerances

@@ -36,12 +36,13 @@ pub Strut is csv.Csv
 
 pub fn Strut.tolerance(self) -> Tolerance { @tolerance_pct else 0 }
 
-pub type Problem = empty | misspelled_tolerance(Text) | shared_name(Text)
+pub type Problem = empty | line_break(line: Int) | misspelled_tolerance(Text) | shared_name(Text)
 
 Problem is Shown {
   fn text(self) -> LogLine {
     match self {
       :empty => "the catalog has no struts"
+      :line_break(line) => "a quoted cell holds a line break, on line {line}"
       :misspelled_tolerance(heading) =>
         "the heading {heading} looks like a misspelled tolerance_pct"
       :shared_name(name) => "two different struts are named {name}"
@@ -56,6 +57,21 @@ pub fn Strut.name_key(self) -> Text { unicode.name_key(printf.replace_control_ch
 spec fn has_clear_names(struts: [Strut]) -> Bool {
   every one in struts, other in struts {
     if one.name_key() == other.name_key() { Strut { ..one, name: other.name } == other }
+  }
+}
+
+// A cell that runs on to another line could swallow a row, as two ditto marks do. The first such
+// cell begins on the same line as its row. Other mistakes are left for `csv.decode` to name.
+fn check_line_breaks(text: Str) {
+  var rows = csv.reader(text, ',')
+  loop {
+    has_row = rows.next() catch e {
+      if e.line > rows.line { fail Problem.line_break(rows.line) }
+      false
+    }
+
+    if not has_row { return }
+    if rows.row.any(cell => cell.has('\n') or cell.has('\r')) { fail Problem.line_break(rows.line) }
   }
 }
 
@@ -76,6 +92,7 @@ fn check_headings(text: Str) {
 pub fn parse(text: Str) -> List<Strut> {
   claim if succeeds { has_clear_names(result) }
 
+  check_line_breaks(text)
   check_headings(text)
   options = csv.RecordOptions { allow_missing: ["tolerance_pct"], trim_cells: true }
   var struts = csv.decode<Strut>(text, ',', options)

@@ -84,7 +84,7 @@ test "without tolerance_pct, the first heading that contains toler is refused" {
 }
 
 test "a heading that a line break keeps from being tolerance_pct is refused" {
-  expect complaint(with_columns(["\"tolerance_pct\n\""])) == misspelled(`"tolerance_pct\x0a"`)
+  expect complaint(with_columns(["\"tolerance_pct\n\""])) == line_break(1)
 }
 
 test "beside tolerance_pct, such a heading is ignored" {
@@ -128,4 +128,27 @@ test "no row of an accepted catalog is lost" {
   remarks = [each(Remark.all), each(Remark.all), each(Remark.all), :word]
   struts = parse(with_remarks(remarks, each(false, true), each("\n", "\r\n"))) catch _ { return }
   expect struts.map(strut => "{strut.name}") == ["1", "2", "3"]
+}
+
+fn line_break(line: Int) -> Text { "a quoted cell holds a line break, on line {line}" }
+
+test "the first cell with a line break is refused, by the line on which it begins" {
+  valid = Remark.all.filter(remark => remark is not :ditto | :unclosed | :inches)
+  remarks = [each(valid), each(valid), each(valid)]
+  first = remarks.find_where(remark => remark is :two_lines | :with_crlf | :with_cr)
+  text = with_remarks(remarks, each(false, true), each("\n", "\r\n"))
+  expect complaint(text) == (first.map(at => line_break(at + 1)) else "accepted")
+  expect complaint("\u{feff}\n\r\n{text}") == (first.map(at => line_break(at + 3)) else "accepted")
+}
+
+test "a line break is named even if what it swallowed isn't valid CSV" {
+  later = each(Remark.quoted_comma, :doubled_quote, :ditto, :unclosed, :inches)
+  text = with_remarks([:word, :ditto, later, :ditto], each(false, true), "\n")
+  expect complaint(text) == line_break(2)
+}
+
+test "other stray quotes keep their own messages" {
+  expect complaint(with_remarks([:word, :ditto], false, "\n")) == "a quote isn't closed, on line 2"
+  expect complaint(with_remarks([:word, :inches, :inches], false, "\n"))
+    .starts_with("an unquoted cell contains a quote, on line 2")
 }

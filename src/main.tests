@@ -316,7 +316,7 @@ test "a stand-in's name can't forge a line" with scenarios {
   struts = [
     columns,
     "GS28-300-1400,710,410,1400,2000,28,80",
-    "\"a\nb\u{1b}\",710,410,1200,1710,28,80",
+    "\"a\u{b}b\u{1b}\",710,410,1200,1710,28,80",
   ]
 
   line = "a\u{fffd}b\u{fffd}: up to 65.1 N, at -12.5°"
