@@ -2,7 +2,7 @@
 import json
 import tasks
 import server/scenarios { CommandResult, run_command }
-import ./job { Job, RampArea, Span, VanArea }
+import ./job { Job, RampArea, RampSpot, Span, VanArea }
 import ./samples { catalog_csv, example_job, example_struts, job_json }
 import ./scenes
 import /test/support/printout { Printout }
@@ -415,6 +415,25 @@ test "quoted commas, doubled quotes and CRLF endings are accepted" with scenario
   (perth, ditto) = (`"Acme, Perth"`, `""""`)
   cells = [perth, perth, perth, ditto, ditto, ditto, ditto, ditto]
   check_run(ramp, [with_suppliers(cells, "\r\n")], CommandResult { stdout: falling_report })
+}
+
+// At 65 °C, this ramp is 0.69 N·m short of staying down.
+test "a ramp that huge struts would only just lift has no design" with scenarios {
+  ramp = Job {
+    ..narrowed((8, 8), (339, 339), (543, 543), (6, 6)),
+    mass_kg: 925.7,
+    center_of_mass: RampSpot { along: 3579, above: 15 },
+    strut_count: 8,
+    clear_space: [],
+    hinge_friction_nm: 0,
+    hold_down_n: 0,
+  }
+
+  check_run(ramp, [columns, "Big,710,410,70000,98000,28,0"], CommandResult {
+    exit_code: 1,
+    stdout: "Big  doesn't leave the lowered ramp held down, wherever it fits\n",
+    stderr: "ramp-struts: there's no safe design\n",
+  })
 }
 
 // Changes one byte of a text, or truncates it there.
