@@ -1,3 +1,4 @@
+import random
 import ./catalog { Strut }
 import ./job { Kilograms, RampArea, RampSpot, Span, VanArea, VanSpot }
 import ./samples { plain_job, plain_placement }
@@ -220,4 +221,40 @@ test "with no margin, a real design stays down on the lightest ramp that it's ap
 
   holes = Holes { van: design.placement.van_hole, ramp: design.placement.ramp_hole }
   expect Model(job, design.placement.strut).least_holding(holes).unrounded() >= 0.0
+}
+
+fn weighing(job: Job, grams: Int) -> Job { Job { ..job, mass_kg: Kilograms.units(grams) } }
+
+// Returns an approved mass and a refused one that are a gram apart, if there are both.
+fn tipping_masses(job: Job, placement: Placement) -> (Int, Int)? {
+  ends = [1, 1_000_000]
+  var approved =
+    try ends.first_where(grams => first_broken_rule(weighing(job, grams), placement) is none)
+  var refused =
+    try ends.first_where(grams => first_broken_rule(weighing(job, grams), placement) is not none)
+  while (approved - refused).abs() > 1 {
+    grams = (approved + refused) / 2
+    if first_broken_rule(weighing(job, grams), placement) is none {
+      approved = grams
+    } else {
+      refused = grams
+    }
+  }
+
+  (approved, refused)
+}
+
+test "a ramp of any size really stays down at the last gram that it's approved for" (seed: u32) {
+  set_time_limit(120s)
+  var rng = random.new(u64(seed)), tried = 0
+  while tried < 40 {
+    (job, placement) = scenes.of_any_size(edit rng)
+    some((approved, refused)) = tipping_masses(job, placement) else continue
+    tried += 1
+
+    // The model never allows a ramp that rises. A gram further, it has to be in doubt at least.
+    holes = Holes { van: placement.van_hole, ramp: placement.ramp_hole }
+    expect Model(weighing(job, approved), placement.strut).keeps(holes, :stays_down, :allow)
+    expect not Model(weighing(job, refused), placement.strut).keeps(holes, :stays_down, :refuse)
+  }
 }
