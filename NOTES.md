@@ -8,7 +8,7 @@ A *build* of a design is any whole-millimeter landing of both holes within `dril
 
 1. In no build does a strut bottom out or overextend at any checked angle.
 2. In no build does any part of a strut enter the wheelchair's clear space at any checked angle.
-3. In no build does the lowered ramp rise by itself, even on the hottest day and with no friction.
+3. In no build does the lowered ramp rise by itself, even on the hottest day and with no friction, for any input that's accepted.
 4. Every hole is marked at whole millimeters, and all of its landings are inside one mounting area.
 5. The printed forces and angles are those of the printed holes and strut, and the worst hand force is never understated.
 6. No build is worse than the report's figures for the tolerances say.

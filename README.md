@@ -99,7 +99,9 @@ The checked angles are both ends of the swing and every whole degree between the
 - Both holes are whole millimeters, inside a mounting area, and one area has all of a hole's landings.
 - The strut doesn't bottom out, overextend or use its stroke margin, at any checked angle.
 - No point of the strut's center line touches the clear space, grown on each side by half the strut's thickness, at any checked angle.
-- The lowered ramp is held down by at least `hold_down_n`, and never by less than 0.05 N·m, with no help from friction, at every whole degree Celsius from the coldest to the hottest. So it doesn't rise by itself.
+- The lowered ramp is held down by at least `hold_down_n`, and never by less than 0.05 N·m, with no help from friction, at every whole degree Celsius from the coldest to the hottest. Worked out again without rounding, it's still held down by 0.001 N·m. So it doesn't rise by itself.
+
+**Too close to call.** A placement with less than that 0.001 N·m is turned down, as one that "doesn't leave the lowered ramp held down". The larger margins go by the rounded figures, so a placement that's within the rounding of one may be taken or turned down. For a van's struts, that's a few hundredths of a newton-meter. In general it's about 0.002 mm × (the ramp's weight + the struts' total push × (1 + *r* / their length) + their total stiffness × *r*), where *r* is the distance from the hinge to the ramp's hole. For eight struts of 70,000 N in the example's holes, that's up to 5 N·m.
 
 **Proved.**
 - The clear space is checked where the job puts it. The strut runs from the van's hole to the ramp's, once that's turned about the hinge, and its length is the distance between them.
@@ -120,7 +122,7 @@ The checked angles are both ends of the swing and every whole degree between the
 - The printed holes, margins, angles, charts and table. They're read back from the report and worked out again, on small random jobs, at the ends of the ranges, and for the built program on 190 random jobs of a real size, 40 of them with tolerances.
 - That no safe design is more than 0.1 N lighter, that "no safe design" is said only when there's none, and the reasons for it. Small random jobs are compared with trying every pair of holes. On those of a real size, the model tries holes 15 mm apart, and every pair within 8 mm of the printed one.
 - That `--stand-ins` leaves the rest of the report and the exit code alone, that a repeated strut is shown once as it's first spelled, that the lightest come first with ties in catalog order, and the section's printed figures. They're checked on the same kinds of random jobs.
-- That the 0.05 N·m covers rounding, on random jobs of a real size. It may not for struts far stronger or stiffer than a van's.
+- That an approved ramp stays down by the model too, with no allowance for rounding, at the last gram that it's approved for. The sizes, pushes and stiffnesses are drawn from the whole of their ranges.
 - That jobs without tolerances keep the designs that they had before, on the example and ten random jobs.
 - Reading the files, which spellings count as one name, and the exit codes.
 

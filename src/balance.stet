@@ -165,7 +165,7 @@ pub proof fn extremes_bound_the_moment(
   )
 }
 
-proof fn scaling_keeps_between(low: Int, middle: Int, high: Int, factor: Int) {
+pub proof fn scaling_keeps_between(low: Int, middle: Int, high: Int, factor: Int) {
   require low <= middle <= high
   claim is_between(middle * factor, low * factor, high * factor)
 }

@@ -22,16 +22,19 @@ pub fn Point.from_mm(x: Millimeters, y: Millimeters) -> Point {
 
 pub fn radians(angle: Angle) -> F64 { (F64(angle) / 10.0).to_radians() }
 
-// Returns (x, y) turned about the origin, to the nearest micrometer.
+// Returns (x, y) turned about the origin, in millimeters.
+pub fn turned_mm(x: Millimeters, y: Millimeters, angle: Angle) -> (F64, F64) {
+  cos = radians(angle).cos()
+  sin = radians(angle).sin()
+  (F64(x) * cos - F64(y) * sin, F64(x) * sin + F64(y) * cos)
+}
+
+// The same, to the nearest micrometer.
 pub fn turned(x: Millimeters, y: Millimeters, angle: Angle) -> Point {
   claim result.x.abs() <= 15_000_000 and result.y.abs() <= 15_000_000
 
-  cos = radians(angle).cos()
-  sin = radians(angle).sin()
-  Point {
-    x: nearest_micrometer(F64(x) * cos - F64(y) * sin),
-    y: nearest_micrometer(F64(x) * sin + F64(y) * cos),
-  }
+  (across, up) = turned_mm(x, y, angle)
+  Point { x: nearest_micrometer(across), y: nearest_micrometer(up) }
 }
 
 fn nearest_micrometer(mm: F64) -> Micrometers {

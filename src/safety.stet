@@ -4,6 +4,7 @@ import ./builds { is_landing, is_strength }
 import ./catalog { Strength }
 import ./geometry { Angle, micrometers_per_mm }
 import ./job { Job, Span, is_checked }
+import ./unrounded
 
 // They're checked in this order.
 pub type Rule = inside_areas | within_stroke | out_of_clear_space | stays_down
@@ -69,7 +70,7 @@ spec fn never_rises_when_lowered(job: Job, placement: Placement) -> Bool {
 }
 
 // That's still so once the hinge and the seals have worn until they have no friction. Whatever the
-// margin, there's at least 0.05 N·m to spare.
+// margin, there's at least 0.05 N·m to spare, and 0.001 N·m when nothing is rounded.
 spec fn is_held_down_without_friction(job: Job, placement: Placement) -> Bool {
   every temperature in job.coldest_c..=job.hottest_c, strength: Strength {
     if is_strength(job, placement.strut, strength)
@@ -81,6 +82,15 @@ spec fn is_held_down_without_friction(job: Job, placement: Placement) -> Bool {
           strength,
         ) returns moment {
       moment >= job.hold_down_n * 1000 * balance.handle_arm(job) and moment >= 50_000_000
+    }
+  } and is_held_down_unrounded(job, placement)
+}
+
+spec fn is_held_down_unrounded(job: Job, placement: Placement) -> Bool {
+  every temperature in job.coldest_c..=job.hottest_c, strength: Strength {
+    if is_strength(job, placement.strut, strength)
+        and unrounded.Moments.new(job, placement) returns moments {
+      moments.net(temperature, strength) >= 1_000_000
     }
   }
 }
@@ -169,6 +179,18 @@ fn stays_down(job: Job, placement: Placement) -> Bool {
   claim if result { never_rises_when_lowered(job, placement) }
 
   least_holding_moment(job, placement) >= hold_down_moment(job)
+    and stays_down_unrounded(job, placement)
+}
+
+// This is 0.001 N·m. Floats can misplace a hole by 2e-11 mm, which is worth less than half of that
+// to the strongest and stiffest struts that a catalog may have.
+const float_allowance = 1_000_000
+
+fn stays_down_unrounded(job: Job, placement: Placement) -> Bool {
+  require balance.reaches(job, placement, job.lowered())
+  claim result == is_held_down_unrounded(job, placement)
+
+  unrounded.Moments(job, placement).least_net(job, placement.strut) >= float_allowance
 }
 
 // Returns what holds the lowered ramp down, at the temperature and strength that leave the least.
@@ -213,7 +235,7 @@ pub fn least_holding_moment(job: Job, placement: Placement) -> Int {
   min(hot, cold)
 }
 
-// This is 0.05 N·m, which is more than rounding can add to the net moment of a real ramp.
+// This is 0.05 N·m, which is more than rounding can add to the net moment of a van's ramp.
 const rounding_allowance = 50_000_000
 
 // The least moment that has to hold the lowered ramp down.

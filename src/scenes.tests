@@ -223,7 +223,10 @@ pub fn of_any_size(edit rng: Rng) -> (Job, Placement) {
   everywhere = (-10_000, 10_000)
   job = Job {
     ..plain_job(),
-    center_of_mass: RampSpot { along: rng.between(-10_000, 10_000), above: either_way(edit rng, 10_000) },
+    center_of_mass: RampSpot {
+      along: rng.between(-10_000, 10_000),
+      above: either_way(edit rng, 10_000),
+    },
     lowered_deg: Degrees.units(lowered),
     stowed_deg: Degrees.units(lowered + 1),
     coldest_c: coldest,
