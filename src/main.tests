@@ -436,6 +436,41 @@ test "a ramp that huge struts would only just lift has no design" with scenarios
   })
 }
 
+// Stowed, the best-placed strut can land upright at x = -44. So an 18 mm one just touches the
+// wheel.
+fn beside_a_wheel() -> Job {
+  Job {
+    ..example_job(),
+    van_areas: [VanArea { name: "post", x: (-100, -40), y: (150, 340) }],
+    ramp_areas: [RampArea { name: "rail", along: (150, 900), above: (40, 100) }],
+    clear_space: [
+      VanArea { name: "wheel", x: (-1400, -53), y: (380, 500) },
+      VanArea { name: "bay", x: (-1400, -200), y: (380, 1780) },
+    ],
+    drill_tolerance_mm: 2,
+  }
+}
+
+const exact_touch_report: Str = embed "golden/exact_touch.txt"
+
+test "struts that just touch a clear space don't hold up a thinner one's design" with scenarios {
+  set_time_limit(120s)
+  struts = catalog_csv.lines() + ["GS15-250-400,585,335,400,520,15,30"]
+  check_run(beside_a_wheel(), struts, CommandResult { stdout: exact_touch_report })
+}
+
+test "struts that just touch a clear space are soon said to enter it" with scenarios {
+  reasons = example_struts().map(strut => {
+    "{strut.name.pad_end(13)}  enters the clear space, wherever its stroke fits\n"
+  })
+
+  check_run(beside_a_wheel(), catalog_csv.lines(), CommandResult {
+    exit_code: 1,
+    stdout: reasons.join(""),
+    stderr: "ramp-struts: there's no safe design\n",
+  })
+}
+
 // Changes one byte of a text, or truncates it there.
 fn damaged(text: Str, position: u16, new_byte: u8?) -> Text {
   var bytes = copy text.bytes
