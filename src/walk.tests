@@ -1,5 +1,7 @@
 import ./balance { Placement }
-import ./job { RampSpot, VanArea, VanSpot }
+import ./catalog { Strut }
+import ./geometry
+import ./job { Degrees, RampArea, RampSpot, VanArea, VanSpot }
 import ./safety
 import ./samples { example_job, example_struts, plain_job, plain_placement }
 import ./scenes
@@ -41,4 +43,75 @@ test "a small clear space doesn't make a walk crawl" {
   var pairs = Walk(job, Bounds(job, example_struts()[3]))
   expect pairs.next_pair(302.0) is none
   expect pairs.visits < 50_000
+}
+
+// No pair is safe in these jobs, but this one would be with a thinner strut. The walk has to see
+// that without trying the pairs one by one.
+fn check_touch(job: Job, van_hole: VanSpot, ramp_hole: RampSpot) {
+  strut = Strut { ..plain_placement().strut, compressed_mm: 50, extended_mm: 3000 }
+  best = Placement { strut, van_hole, ramp_hole }
+  thinner = Placement { ..best, strut: Strut { ..strut, diameter_mm: 19.9 } }
+  expect safety.first_broken_rule(job, best) == :out_of_clear_space
+  expect safety.first_broken_rule(job, thinner) is none
+
+  var pairs = Walk(job, Bounds(job, strut))
+  expect pairs.next_pair(F64.infinity()) is none
+  expect pairs.visits < 500
+}
+
+// Returns a heavy ramp that swings just a tenth of a degree.
+fn swinging_to(angle: Int, drill: Int) -> Job {
+  Job {
+    ..plain_job(),
+    mass_kg: 1000,
+    center_of_mass: RampSpot { along: 500, above: -500 },
+    lowered_deg: Degrees.units(angle - 1),
+    stowed_deg: Degrees.units(angle),
+    ramp_areas: [RampArea { name: "rail", along: (0, 1000), above: (-500, 500) }],
+    drill_tolerance_mm: drill,
+  }
+}
+
+// Returns a spot on the ramp whose x is rounded to a whole millimeter at this angle, and that x.
+fn on_a_whole_millimeter(angle: Int) -> (RampSpot, Int) {
+  for above in 40..500 {
+    for along in 700..900 {
+      x = geometry.turned(along, above, angle).x
+      if x % 1000 == 0 { return (RampSpot { along, above }, x / 1000) }
+    }
+  }
+
+  panic("about one spot in a thousand is")
+}
+
+type Part = side | tip
+
+test "an upright strut that just touches doesn't make a walk crawl, at any angle" {
+  set_time_limit(120s)
+  (angle, drill) = (each(900, 853, 777, 600, 450, 300), each(0..6))
+  (landing, x) = on_a_whole_millimeter(angle)
+  var job = swinging_to(angle, drill)
+  (van_x, height) = match each(Part.all) {
+    :side => (x, (0, 100))
+    :tip => (x + 200, (100, 2000))
+  }
+
+  (along, above) = (landing.along + drill, landing.above - drill)
+  job.van_areas = [VanArea { name: "post", x: (van_x - 60, van_x + 2 * drill), y: (-300, -100) }]
+  job.ramp_areas = [
+    RampArea { name: "rail", along: (400, along + drill), above: (above - drill, above + 60) },
+  ]
+
+  job.clear_space = [VanArea { name: "wheel", x: (-1400, x - 10), y: height }]
+  check_touch(job, VanSpot { x: van_x + drill, y: -200 }, RampSpot { along, above })
+}
+
+test "a level strut that just touches doesn't make a walk crawl" {
+  set_time_limit(120s)
+  drill = each(0..6)
+  var job = swinging_to(1, drill)
+  job.van_areas = [VanArea { name: "floor", x: (-500, -150), y: (-20, 40) }]
+  job.ramp_areas = [RampArea { name: "rail", along: (150, 900), above: (-20, 40) }]
+  job.clear_space = [VanArea { name: "step", x: (-50, 50), y: (-500, 30 - 2 * drill) }]
+  check_touch(job, VanSpot { x: -300, y: 40 - drill }, RampSpot { along: 400, above: 40 - drill })
 }
