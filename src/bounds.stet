@@ -137,9 +137,6 @@ fn pose(job: Job, angle: Angle, push_scale: Interval) -> Pose {
   }
 }
 
-// These two return bounds that ignore one rule.
-pub fn Bounds.without_clear_space(self) -> Bounds { Bounds { ..self, spaces: [] } }
-
 pub fn Bounds.without_hold_down(self) -> Bounds {
   Bounds { ..self, watched: any_lift(@watched), unwatched: any_lift(@unwatched) }
 }

@@ -14,10 +14,9 @@ pub table Obstacle | reason: Str {
 
 // The strut has to be one that has no safe design.
 pub fn find(job: Job, strut: Strut) -> Obstacle {
-  bounds = Bounds(job, strut).without_hold_down()
-  if not any_gets_past(job, strut, bounds.without_clear_space(), [:within_stroke]) {
+  if not any_gets_past(Job { ..job, clear_space: [] }, strut, [:within_stroke]) {
     :stroke
-  } else if not any_gets_past(job, strut, bounds, [:within_stroke, :out_of_clear_space]) {
+  } else if not any_gets_past(job, strut, [:within_stroke, :out_of_clear_space]) {
     :clear_space
   } else {
     :rising
@@ -25,8 +24,8 @@ pub fn find(job: Job, strut: Strut) -> Obstacle {
 }
 
 // Returns true if some pair of holes is stopped by none of `rules`.
-fn any_gets_past(job: Job, strut: Strut, take bounds: Bounds, rules: [Rule]) -> Bool {
-  var pairs = Walk(job, bounds)
+fn any_gets_past(job: Job, strut: Strut, rules: [Rule]) -> Bool {
+  var pairs = Walk(job, strut, Bounds(job, strut).without_hold_down())
   while pairs.next_pair(F64.infinity()) is some(pair) {
     broken = safety.first_broken_rule(job, pair.placement(strut)) else return true
     if not rules.has(broken) { return true }

@@ -21,7 +21,7 @@ pub fn best_design(job: Job, struts: [Strut]) -> Design? {
   var best_force = F64.infinity()
   for pass_tolerance in pass_tolerances {
     for strut in struts {
-      var pairs = Walk(job, Bounds(job, strut))
+      var pairs = Walk(job, strut, Bounds(job, strut))
       while pairs.next_pair(best_force - pass_tolerance) is some(pair) {
         design = safety.approve(job, pair.placement(strut)) catch _ { continue }
         force = F64(worst.handling(design).force) / 1000.0

@@ -1,4 +1,4 @@
-import ./job { RampSpot, VanSpot }
+import ./job { RampArea, RampSpot, VanArea, VanSpot }
 import ./samples { example_job, example_struts, plain_job, plain_placement }
 import ./scenes
 import ./swing
@@ -104,4 +104,19 @@ test choice {
   7 => "GS-0 from (1223, -188) to (501, 41)"
   8 => "GS-0 from (1974, 262) to (303, 63)"
   9 => "GS-1 from (-3050, 144) to (-51, 1)"
+}
+
+// A walk that skipped the touching pairs would end at an `above` of -14, which is about as light.
+test "a job without tolerances keeps its design though some struts just touch the clear space" {
+  var job = Job { ..example_job(), mass_kg: 24, lowered_deg: -11, hold_down_n: 20 }
+  job.van_areas[0] = VanArea { name: "post", x: (-57, 3), y: (209, 340) }
+  job.ramp_areas = [
+    RampArea { name: "rail", along: (150, 900), above: (-3, 57) },
+    RampArea { name: "lip", along: (366, 460), above: (-15, -14) },
+  ]
+
+  job.clear_space = [VanArea { name: "wheel", x: (-1400, -8), y: (380, 500) }]
+  design = best_design(job, example_struts()) else panic("the lip has safe holes")
+  expect design.placement.van_hole == VanSpot { x: 3, y: 336 }
+  expect design.placement.ramp_hole == RampSpot { along: 421, above: -15 }
 }

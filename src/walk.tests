@@ -17,7 +17,7 @@ test "a long walk comes to every safe pair that's below its limit, once" {
   strut = plain_placement().strut
   limit = each(84.0, F64.infinity())
 
-  var pairs = Walk(job, Bounds(job, strut))
+  var pairs = Walk(job, strut, Bounds(job, strut))
   var visited = Set<(VanSpot, RampSpot)>()
   while pairs.next_pair(limit) is some(pair) {
     expect not visited.has(holes(pair.placement(strut)))
@@ -40,7 +40,9 @@ test "a small clear space doesn't make a walk crawl" {
   job.ramp_areas[0].above = (-10, 150)
   job.clear_space.push(VanArea { name: "anchor", x: (70, 70), y: (520, 530) })
 
-  var pairs = Walk(job, Bounds(job, example_struts()[3]))
+  strut = example_struts()[3]
+  var pairs = Walk(job, strut, Bounds(job, strut))
+  if each(false, true) { pairs.patience = 0 }
   expect pairs.next_pair(302.0) is none
   expect pairs.visits < 50_000
 }
@@ -54,7 +56,8 @@ fn check_touch(job: Job, van_hole: VanSpot, ramp_hole: RampSpot) {
   expect safety.first_broken_rule(job, best) == :out_of_clear_space
   expect safety.first_broken_rule(job, thinner) is none
 
-  var pairs = Walk(job, Bounds(job, strut))
+  var pairs = Walk(job, strut, Bounds(job, strut))
+  if each(false, true) { pairs.patience = 0 }  // This counts the visits of looking ahead.
   expect pairs.next_pair(F64.infinity()) is none
   expect pairs.visits < 500
 }
@@ -74,14 +77,14 @@ fn swinging_to(angle: Int, drill: Int) -> Job {
 
 // Returns a spot on the ramp whose x is rounded to a whole millimeter at this angle, and that x.
 fn on_a_whole_millimeter(angle: Int) -> (RampSpot, Int) {
-  for above in 40..500 {
+  for above in 0..900 {
     for along in 700..900 {
       x = geometry.turned(along, above, angle).x
       if x % 1000 == 0 { return (RampSpot { along, above }, x / 1000) }
     }
   }
 
-  panic("about one spot in a thousand is")
+  panic("each angle that is tried has one")
 }
 
 type Part = side | tip
@@ -114,4 +117,23 @@ test "a level strut that just touches doesn't make a walk crawl" {
   job.ramp_areas = [RampArea { name: "rail", along: (150, 900), above: (-20, 40) }]
   job.clear_space = [VanArea { name: "step", x: (-50, 50), y: (-500, 30 - 2 * drill) }]
   check_touch(job, VanSpot { x: -300, y: 40 - drill }, RampSpot { along: 400, above: 40 - drill })
+}
+
+// The pairs on the rail are the more promising, but the best of them just touch the wheel.
+test "with a drill tolerance, a walk soon gets past touching pairs to a safe one" {
+  job = Job {
+    ..example_job(),
+    van_areas: [VanArea { name: "post", x: (-100, -40), y: (150, 340) }],
+    ramp_areas: [
+      RampArea { name: "rail", along: (150, 900), above: (40, 100) },
+      RampArea { name: "lip", along: (450, 454), above: (30, 34) },
+    ],
+    clear_space: [VanArea { name: "wheel", x: (-1400, -53), y: (380, 500) }],
+    drill_tolerance_mm: 2,
+  }
+
+  strut = example_struts()[3]
+  var pairs = Walk(job, strut, Bounds(job, strut))
+  expect pairs.next_pair(F64.infinity())?.above == (32, 32)
+  expect pairs.patience == 0 and pairs.visits < 2000
 }
