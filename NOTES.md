@@ -1,7 +1,8 @@
 # Notes
 
 ## Open questions
-None.
+- **May an exact touch change which of two equally light designs is printed?** It matters only where a strut just touches a clear space in its most promising holes, and is safe in others. With no drill tolerance, rule 8 wins: the search keeps its order, and can take about half a second where a millimeter either way takes a hundredth. With one, speed wins: the order gives way once the search is crawling, so it may end at another design within 0.1 N.
+- **Should the warning that the stowed ramp can fall go by unrounded forces?** It goes by the rounded ones, so that it agrees with the rest of the report. So rule 11 can be wrong, either way, for a ramp that's within rounding of falling. That's a few hundredths of a newton-meter for a van's struts, but more for far stronger ones.
 
 ## Rules that must always hold
 A *build* of a design is any whole-millimeter landing of both holes within `drill_tolerance_mm` of their marks, with any push that `tolerance_pct` and `gas_loss_pct` allow. A stand-in in the printed holes has builds too, and rules 1 to 3 cover them.

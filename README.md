@@ -110,20 +110,22 @@ The checked angles are both ends of the swing and every whole degree between the
 - For those same holes and push, the ranges in which the ramp falls, stays or rises cover each checked angle once, and agree with the calculated forces at each.
 - The force within the tolerances is the largest of any build, and its angle is the lowest at which a build needs it.
 - "It can rise by itself from" gives the lowest checked angle at which any build rises, and "It can fall by itself up to" the highest at which any falls. If the report says "never", no build does.
+- A design or a stand-in has the warning that the stowed ramp can fall if and only if some build of it falls at the stowed angle, by the calculated forces. Printing it, and the warning that the ramp is no lighter, are only tested.
 - No build has less spare stroke, or is held down less firmly, than the margins that are calculated for the tolerances. That some build has that little is only tested.
 - The design is for the given job, with a strut from the catalog. Struts that share a name in an accepted catalog have the same figures.
 - A stand-in is a strut from the catalog that doesn't share the chosen one's name, and keeps the rules above for the same job and holes. No build of it needs more than its calculated force, and some build needs that much at the angle that's given.
 - There are five stand-ins at most. Apart from repeats, another strut that's safe in those holes is left out only if five rank ahead of it or tie with it. That the ranking puts the lightest first is only tested.
 
-**Where the proofs stop.** They go by the calculated positions and forces, which are rounded to a micrometer and a millinewton. They take as given the turning of a point by an angle, the formulas for the weight, the push, the lever arm and friction, and how those add up to a hand force for all of a build's struts on a given day. They begin after the files are read, and end before the numbers become text. They don't show that a run finishes, or that it can't crash.
+**Where the proofs stop.** They go by the calculated positions and forces, which are rounded to a micrometer and a millinewton. They take as given the turning of a point by an angle, the formulas for the weight, the push, the lever arm and friction, and how those add up to a hand force for all of a build's struts on a given day. They take the unrounded moments on the lowered ramp as given too. They begin after the files are read, and end before the numbers become text. They don't show that a run finishes, or that it can't crash.
 
 **Only tested.** Most of these are judged by a model in test/support, which uses energy in place of moments and calls none of the program's calculations.
 - The positions and forces, against worked examples and the model.
-- The printed holes, margins, angles, charts and table. They're read back from the report and worked out again, on small random jobs, at the ends of the ranges, and for the built program on 190 random jobs of a real size, 40 of them with tolerances.
+- The printed holes, warnings, margins, angles, charts and table. They're read back from the report and worked out again, on small random jobs, at the ends of the ranges, and for the built program on 190 random jobs of a real size, 40 of them with tolerances.
 - That no safe design is more than 0.1 N lighter, that "no safe design" is said only when there's none, and the reasons for it. Small random jobs are compared with trying every pair of holes. On those of a real size, the model tries holes 15 mm apart, and every pair within 8 mm of the printed one.
-- That `--stand-ins` leaves the rest of the report and the exit code alone, that a repeated strut is shown once as it's first spelled, that the lightest come first with ties in catalog order, and the section's printed figures. They're checked on the same kinds of random jobs.
+- That `--stand-ins` leaves the rest of the report and the exit code alone, that a repeated strut is shown once as it's first spelled, that the lightest come first with ties in catalog order, and the section's printed figures and warnings. They're checked on the same kinds of random jobs.
 - That an approved ramp stays down by the model too, with no allowance for rounding, at the last gram that it's approved for. The sizes, pushes and stiffnesses are drawn from the whole of their ranges.
-- That jobs without tolerances keep the designs that they had before, on the example and ten random jobs.
-- Reading the files, which spellings count as one name, and the exit codes.
+- That jobs without tolerances keep the designs that they had before, on the example, ten random jobs and one with an exact touch.
+- That a strut which just touches a clear space doesn't stall the search, at seven angles and every drill tolerance.
+- Reading the files, that no row of a catalog is lost, which spellings count as one name, and the exit codes.
 
 It doesn't check the strength of the brackets, or whether the strut hits anything but the clear space. Nothing has been compared with a real ramp.
