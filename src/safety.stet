@@ -143,6 +143,9 @@ pub fn first_broken_rule(job: Job, marked: Placement) -> Rule? {
   if not is_inside_areas(job, marked) { return :inside_areas }
   landings = builds.landings(job, marked)
   if not landings.all(landing => is_within_stroke(job, landing)) { return :within_stroke }
+
+  // A strut that keeps within its stroke has a push when the ramp is lowered.
+  prove every landing in landings { balance.reaches(job, landing, job.lowered()) }
   if not landings.all(landing => is_out_of_clear_space(job, landing)) { return :out_of_clear_space }
   if not landings.all(landing => stays_down(job, landing)) { return :stays_down }
   none
