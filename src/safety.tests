@@ -258,3 +258,34 @@ test "a ramp of any size really stays down at the last gram that it's approved f
     expect not Model(weighing(job, refused), placement.strut).keeps(holes, :stays_down, :refuse)
   }
 }
+
+// The weight's 0.693 N·m is met by 0.688 N·m, and rounding is worth far more than the difference.
+test "huge struts are approved where the ramp only just stays down" {
+  job = Job {
+    ..plain_job(),
+    mass_kg: 0.044,
+    center_of_mass: RampSpot { along: 569, above: 1566 },
+    lowered_deg: -85.4,
+    stowed_deg: -85.3,
+    hottest_c: 193,
+    strut_count: 3,
+    van_areas: [VanArea { name: "van", x: (1975, 1975), y: (162, 162) }],
+    ramp_areas: [RampArea { name: "ramp", along: (0, 0), above: (-1, -1) }],
+    hold_down_n: 0,
+  }
+
+  strut = Strut {
+    ..plain_placement().strut,
+    extended_mm: 2059.4,
+    compressed_mm: 1905.6,
+    extended_n: 62_536,
+    compressed_n: 98_736,
+    tolerance_pct: 15,
+  }
+
+  holes = Holes { van: VanSpot { x: 1975, y: 162 }, ramp: RampSpot { along: 0, above: -1 } }
+  placement = Placement { strut, van_hole: holes.van, ramp_hole: holes.ramp }
+  expect tipping_masses(job, placement) == (44, 43)
+  expect Model(job, strut).stays_down(holes, :allow)
+  expect not Model(weighing(job, 43), strut).stays_down(holes, :allow)
+}

@@ -245,9 +245,8 @@ pub fn Model.least_holding(self, holes: Holes) -> Estimate {
 // Rounding may use up some of the margin, but is no excuse for a ramp that rises.
 pub fn Model.stays_down(self, holes: Holes, doubt: Doubt) -> Bool {
   travel = @poses[0].place(@job.handle).size()
-  holding = @least_holding(holes)
-  holding.unrounded() > 0.0
-    and holding.reaches(max(F64(@job.hold_down_n), least_hold_down / travel), doubt)
+  @extreme_forces(holes, @poses[0]).all(forces => forces.holding.unrounded() > 0.0)
+    and @least_holding(holes).reaches(max(F64(@job.hold_down_n), least_hold_down / travel), doubt)
 }
 
 fn is_in(value: Int, span: Span) -> Bool { span.0 <= value <= span.1 }
