@@ -19,7 +19,9 @@ The opening lines end with whichever of these apply, with or without tolerances:
     Warning: the ramp is no lighter with these struts.
     Warning: the stowed ramp can fall by itself.
 
-Add `--step 1` for a row of forces at every degree. The exit code is 0 for a design, 1 if there's no safe one (each strut's reason is printed), and 2 for a mistake in the input. Most jobs take under a second, or up to about ten with a drill tolerance of 5 mm. Areas that are meters across can take minutes, and so can a strut that's thinner than the drill's play. There's no time limit.
+The second goes by the rounded forces, so it can be wrong, either way, for a ramp that's within rounding of falling. That's a few hundredths of a newton-meter for a van's struts, but more for far stronger ones.
+
+Add `--step 1` for a row of forces at every degree. The exit code is 0 for a design, 1 if there's no safe one (each strut's reason is printed), 2 for a mistake in the input, and 3 if the output can't be written, as to a full disk or a closed pipe. Most jobs take under a second, or up to about ten with a drill tolerance of 5 mm. Areas that are meters across can take minutes, and so can a strut that's thinner than the drill's play. A catalog of about 250 struts can take ten seconds or more at any drill tolerance above 0. A very thin strut beside a clear space of no width can take 15 seconds or more. There's no time limit.
 
 ## The job
 Copy [examples/job.json](examples/job.json). Look at the van from the side, with `x` pointing out of the door and `y` up, from any datum. A point on the ramp is measured from the hinge, `along` the deck toward its tip and `above` it when the ramp is level. Positions are whole millimeters. The ramp is level at 0°, and upright at 90°.
@@ -39,10 +41,12 @@ Copy [examples/job.json](examples/job.json). Look at the van from the side, with
 | `drill_tolerance_mm` | How far each hole may land from its mark, either way, in each of its two coordinates. A whole number up to 5, and 0 by default |
 | `gas_loss_pct` | How much of the catalog's push an old strut may have lost. A whole number up to 50, and 0 by default |
 
+Between checked angles, a strut can dip into the clear space (1 mm has been seen), so draw that a few millimeters larger.
+
 ## The catalog
 Copy [examples/struts.csv](examples/struts.csv), whose figures are made up. A report gives only the strut's name, so struts with different figures need different names. Lengths are between the centers of the end fittings. `extended_n` and `compressed_n` are the gas's push at 20 °C, and `friction_n` is the seals' drag in either direction. The push is taken to be a straight line between those two, and in proportion to the absolute temperature. The ramp is taken to move slowly, on a level van, with no wind.
 
-No cell may hold a line break, even a heading or a cell in an ignored column, since two ditto marks (`"`) would make one cell of the row between them. Such a catalog is refused, with the line on which the first such cell begins. Quoted commas, doubled quotes and CRLF endings are accepted.
+No cell may hold a line break, even a heading or a cell in an ignored column, since two ditto marks (`"`) would make one cell of the row between them. Such a catalog is refused, with the line on which the first such cell begins. Quoted commas, doubled quotes and CRLF endings are accepted. A catalog that's cut off in its last cell can still be accepted.
 
 An optional column, `tolerance_pct`, says how far a new strut's push may be from the catalog's, either way. It's a whole number up to 25, and a blank cell is 0. If there's no such column, a heading that contains `toler` in any case, such as `Tolerance %`, is refused as a misspelling. To keep one like `length_tolerance_mm`, add a `tolerance_pct` column, which may be blank. Other columns are ignored, so a misspelling without `toler`, such as `tol_pct` or `tolrance`, still leaves every strut at 0%.
 
@@ -83,7 +87,7 @@ The same report then ends with:
       GS22-250-800: up to 105.7 N, at -5°
       GS18-250-600: up to 122.1 N, at -4°
 
-A stand-in has to be as safe as a design, wherever the drill lands. So a strut of the right length is still left out if it would enter the clear space, or wouldn't leave the lowered ramp held down by `hold_down_n`. Swap all of the ramp's struts together. The rest of the report is only about the chosen strut, and a stand-in may let the ramp rise or fall by itself at other angles. Under its line, each gets the warnings that it would get as the design in those holes. With a `stowed_deg` of 80, the example has:
+A stand-in has to be as safe as a design, wherever the drill lands. So a strut of the right length is still left out, without a word, if it would enter the clear space, or wouldn't leave the lowered ramp held down by `hold_down_n`. Swap all of the ramp's struts together. The rest of the report is only about the chosen strut, and a stand-in may let the ramp rise or fall by itself at other angles. Under its line, each gets the warnings that it would get as the design in those holes. With a `stowed_deg` of 80, the example has:
 
       GS18-250-600: up to 121.6 N, at -6°
         Warning: the stowed ramp can fall by itself.
