@@ -92,7 +92,7 @@ fn choice(seed: Int) -> Text {
   "{design.placement.strut.name} from ({van.x}, {van.y}) to ({ramp.along}, {ramp.above})"
 }
 
-// Many designs are within 0.1 N of the best, and a job without tolerances has to keep its own.
+// Many designs are within 0.1 N of the best. These pin the ones that the search's order picks.
 test choice {
   0 => "GS-1 from (605, 476) to (507, 2)"
   1 => "GS-0 from (1239, 159) to (517, -24)"
@@ -107,7 +107,7 @@ test choice {
 }
 
 // A walk that skipped the touching pairs would end at an `above` of -14, which is about as light.
-test "a job without tolerances keeps its design though some struts just touch the clear space" {
+test "with no drill tolerance, struts that just touch the clear space don't sway the choice" {
   var job = Job { ..example_job(), mass_kg: 24, lowered_deg: -11, hold_down_n: 20 }
   job.van_areas[0] = VanArea { name: "post", x: (-57, 3), y: (209, 340) }
   job.ramp_areas = [

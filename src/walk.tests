@@ -42,7 +42,7 @@ test "a small clear space doesn't make a walk crawl" {
 
   strut = example_struts()[3]
   var pairs = Walk(job, strut, Bounds(job, strut))
-  if each(false, true) { pairs.patience = 0 }
+  if each(false, true) { pairs.patience = :visits(0) }
   expect pairs.next_pair(302.0) is none
   expect pairs.visits < 50_000
 }
@@ -57,7 +57,7 @@ fn check_touch(job: Job, van_hole: VanSpot, ramp_hole: RampSpot) {
   expect safety.first_broken_rule(job, thinner) is none
 
   var pairs = Walk(job, strut, Bounds(job, strut))
-  if each(false, true) { pairs.patience = 0 }  // This counts the visits of looking ahead.
+  if each(false, true) { pairs.patience = :visits(0) }  // This counts the visits of a scout.
   expect pairs.next_pair(F64.infinity()) is none
   expect pairs.visits < 500
 }
@@ -135,5 +135,5 @@ test "with a drill tolerance, a walk soon gets past touching pairs to a safe one
   strut = example_struts()[3]
   var pairs = Walk(job, strut, Bounds(job, strut))
   expect pairs.next_pair(F64.infinity())?.above == (32, 32)
-  expect pairs.patience == 0 and pairs.visits < 2000
+  expect pairs.patience == :visits(0) and pairs.visits < 2000
 }
