@@ -33,7 +33,7 @@ fn inset(across: Span, up: Span, tolerance: DrillTolerance) -> (Span, Span)? {
   ((across.0 + tolerance, across.1 - tolerance), (up.0 + tolerance, up.1 - tolerance))
 }
 
-pub fn width(span: Span) -> Int { span.1 - span.0 }
+fn width(span: Span) -> Int { span.1 - span.0 }
 
 // Cuts the block across its longest side, where the van's sides count `van_weight` times their
 // length. Returns none if it holds only one pair.
@@ -48,18 +48,32 @@ pub fn Block.halves(self, van_weight: F64) -> (Block, Block)? {
 
   van_side = max(width(@x), width(@y))
   ramp_side = max(width(@along), width(@above))
-  if van_side == 0 and ramp_side == 0 { return none }
-
   if van_side > 0 and (ramp_side == 0 or F64(van_side) * van_weight >= F64(ramp_side)) {
-    if width(@x) == van_side {
-      (Block { ..self, x: lower_half(@x) }, Block { ..self, x: upper_half(@x) })
-    } else {
-      (Block { ..self, y: lower_half(@y) }, Block { ..self, y: upper_half(@y) })
-    }
-  } else if width(@along) == ramp_side {
+    @van_halves()
+  } else {
+    @ramp_halves()
+  }
+}
+
+// Cuts just the van's rectangle. Returns none if that holds only one hole.
+fn Block.van_halves(self) -> (Block, Block)? {
+  if width(@y) > width(@x) {
+    (Block { ..self, y: lower_half(@y) }, Block { ..self, y: upper_half(@y) })
+  } else if width(@x) > 0 {
+    (Block { ..self, x: lower_half(@x) }, Block { ..self, x: upper_half(@x) })
+  } else {
+    none
+  }
+}
+
+// Cuts just the ramp's rectangle. Returns none if that holds only one hole.
+pub fn Block.ramp_halves(self) -> (Block, Block)? {
+  if width(@above) > width(@along) {
+    (Block { ..self, above: lower_half(@above) }, Block { ..self, above: upper_half(@above) })
+  } else if width(@along) > 0 {
     (Block { ..self, along: lower_half(@along) }, Block { ..self, along: upper_half(@along) })
   } else {
-    (Block { ..self, above: lower_half(@above) }, Block { ..self, above: upper_half(@above) })
+    none
   }
 }
 

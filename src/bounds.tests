@@ -1,5 +1,5 @@
 import ./geometry { Point, Segment }
-import ./job { VanArea }
+import ./job { Span, VanArea }
 import ./samples { plain_job, plain_placement }
 import ./scenes
 import ./swing
@@ -67,7 +67,7 @@ test "the range of lever arms holds the exact arm of each corner of a block" (
   }
 
   holes = Bounds(plain_job(), plain_placement().strut).holes(block)
-  arms = holes.lever_arms(holes.ramp, holes.ramp.minus(holes.van).size())
+  arms = holes.lever_arms(holes.ramp.center, holes.ramp.center.minus(holes.van.center).size())
   for x in [block.x.0, block.x.1] {
     for y in [block.y.0, block.y.1] {
       for along in [block.along.0, block.along.1] {

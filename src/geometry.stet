@@ -20,6 +20,10 @@ pub fn Point.from_mm(x: Millimeters, y: Millimeters) -> Point {
   Point { x: x * micrometers_per_mm, y: y * micrometers_per_mm }
 }
 
+pub fn corners<T: Plain>(across: (T, T), up: (T, T)) -> [(T, T); 4] {
+  [(across.0, up.0), (across.1, up.1), (across.0, up.1), (across.1, up.0)]
+}
+
 pub fn radians(angle: Angle) -> F64 { (F64(angle) / 10.0).to_radians() }
 
 // Returns (x, y) turned about the origin, in millimeters.

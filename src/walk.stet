@@ -6,7 +6,7 @@
 import ./block { Block }
 import ./bounds { Bounds }
 import ./catalog { Strut }
-import ./contact { Contact }
+import ./clearance { Contact }
 import ./job { Job }
 
 // A lesson finds the bounds a new angle or landing to watch. It has to try them all, which is slow,
