@@ -1,7 +1,7 @@
 // Balances the moments about the hinge, for one placement at one angle, temperature and strength.
 //
 // Forces are in millinewtons and lengths in micrometers, so moments are in nanonewton-meters.
-import ./catalog { Strength, Strut }
+import ./catalog { Conditions, Strength, Strut }
 import ./geometry { Angle, Point, Segment }
 import ./job { Celsius, Job, RampSpot, VanSpot }
 
@@ -130,37 +130,38 @@ pub spec fn is_between(value: Int, one: Int, other: Int) -> Bool {
   min(one, other) <= value <= max(one, other)
 }
 
-// Only the weakest strut on the coldest day and the strongest on the hottest need to be checked,
-// because the rest lie between them.
+// Only the two ends of a range of conditions need to be checked, because the rest lie between them.
 pub proof fn extremes_bound_the_moment(
   job: Job,
   placement: Placement,
   angle: Angle,
   temperature: Celsius,
   strength: Strength,
-  weakest: Strength,
-  strongest: Strength,
+  low: Conditions,
+  high: Conditions,
 ) {
   require reaches(job, placement, angle)
-  require job.coldest_c <= temperature <= job.hottest_c, weakest <= strength <= strongest
+  require low.temperature <= temperature <= high.temperature
+  require low.strength <= strength <= high.strength
 
   claim if net_moment(job, placement, angle, temperature, strength) returns moment
-      and net_moment(job, placement, angle, job.coldest_c, weakest) returns cold
-      and net_moment(job, placement, angle, job.hottest_c, strongest) returns hot {
+      and net_moment(job, placement, angle, low.temperature, low.strength) returns cold
+      and net_moment(job, placement, angle, high.temperature, high.strength) returns hot {
     is_between(moment, cold, hot)
   }
 
   (strut, axis) = (placement.strut, placement.axis(job, angle))
+  length = axis.length()
 
-  // The push is at least that of the coldest day.
-  catalog.push_never_drops(strut, axis.length(), job.coldest_c, temperature, weakest, strength)
+  // The push is at least that of the low end.
+  catalog.push_never_drops(strut, length, low.temperature, temperature, low.strength, strength)
 
-  // It's at most that of the hottest.
-  catalog.push_never_drops(strut, axis.length(), temperature, job.hottest_c, strength, strongest)
+  // It's at most that of the high one.
+  catalog.push_never_drops(strut, length, temperature, high.temperature, strength, high.strength)
   scaling_keeps_between(
-    strut.push(axis.length(), job.coldest_c, weakest),
-    strut.push(axis.length(), temperature, strength),
-    strut.push(axis.length(), job.hottest_c, strongest),
+    strut.push(length, low.temperature, low.strength),
+    strut.push(length, temperature, strength),
+    strut.push(length, high.temperature, high.strength),
     job.strut_count * axis.lever_arm(job.pivot()),
   )
 }
@@ -177,23 +178,24 @@ pub proof fn extremes_bound_the_forces(
   angle: Angle,
   temperature: Celsius,
   strength: Strength,
-  weakest: Strength,
-  strongest: Strength,
+  low: Conditions,
+  high: Conditions,
 ) {
   require reaches(job, placement, angle)
-  require job.coldest_c <= temperature <= job.hottest_c, weakest <= strength <= strongest
+  require low.temperature <= temperature <= high.temperature
+  require low.strength <= strength <= high.strength
 
   claim if hand_forces(job, placement, angle, temperature, strength) returns forces
-      and hand_forces(job, placement, angle, job.coldest_c, weakest) returns cold
-      and hand_forces(job, placement, angle, job.hottest_c, strongest) returns hot {
+      and hand_forces(job, placement, angle, low.temperature, low.strength) returns cold
+      and hand_forces(job, placement, angle, high.temperature, high.strength) returns hot {
     is_between(forces.raising, cold.raising, hot.raising)
       and is_between(forces.lowering, cold.lowering, hot.lowering)
   }
 
-  extremes_bound_the_moment(job, placement, angle, temperature, strength, weakest, strongest)
+  extremes_bound_the_moment(job, placement, angle, temperature, strength, low, high)
   if net_moment(job, placement, angle, temperature, strength) returns net
-      and net_moment(job, placement, angle, job.coldest_c, weakest) returns cold
-      and net_moment(job, placement, angle, job.hottest_c, strongest) returns hot
+      and net_moment(job, placement, angle, low.temperature, low.strength) returns cold
+      and net_moment(job, placement, angle, high.temperature, high.strength) returns hot
       and friction_moment(job, placement, angle) returns friction {
     dividing_keeps_between(net + friction, cold + friction, hot + friction, handle_arm(job))
     dividing_keeps_between(net - friction, cold - friction, hot - friction, handle_arm(job))

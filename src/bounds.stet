@@ -6,10 +6,10 @@
 import ./balance
 import ./block { Block }
 import ./builds
-import ./catalog { Strength, Strut }
+import ./catalog { Conditions, Strength, Strut }
 import ./clearance { Space }
 import ./geometry { Angle }
-import ./job { Celsius, Job }
+import ./job { Job }
 import ./safety
 import ./vector { Patch, Turn, Vector, millimeters }
 
@@ -51,11 +51,13 @@ pub type Bounds {
 
 fn newton_millimeters(moment: Int) -> F64 { F64(moment) / 1e6 }
 
-fn warmth(temperature: Celsius) -> F64 {
-  F64(catalog.absolute(temperature)) / F64(catalog.absolute(catalog.rated_temperature))
-}
-
 fn share(strength: Strength) -> F64 { F64(strength) / 100.0 }
+
+// Returns the push in these conditions, as a multiple of the rated one.
+fn scale(conditions: Conditions) -> F64 {
+  rated = catalog.absolute(catalog.rated_temperature)
+  F64(catalog.absolute(conditions.temperature)) / F64(rated) * share(conditions.strength)
+}
 
 pub fn Bounds.new(job: Job, strut: Strut) -> Bounds {
   hinge = Vector { x: F64(job.hinge.x), y: F64(job.hinge.y) }
@@ -63,11 +65,8 @@ pub fn Bounds.new(job: Job, strut: Strut) -> Bounds {
   count = F64(job.strut_count)
   stroke = millimeters(strut.extended() - strut.compressed())
   push_per_mm = count * F64(strut.compressed_n - strut.extended_n) / stroke
-  (weakest, strongest) = (share(builds.weakest(job, strut)), share(builds.strongest(strut)))
-  push_scale = Interval {
-    low: warmth(job.coldest_c) * weakest,
-    high: warmth(job.hottest_c) * strongest,
-  }
+  (low, high) = builds.extreme_conditions(job, strut)
+  push_scale = Interval { low: scale(low), high: scale(high) }
 
   Bounds {
     hinge,
@@ -83,7 +82,8 @@ pub fn Bounds.new(job: Job, strut: Strut) -> Bounds {
     push_scale,
     push_at_zero: count * F64(strut.extended_n) + push_per_mm * millimeters(strut.extended()),
     push_per_mm,
-    push_slack: count * force_slack / weakest,  // Rounding takes a larger share of a weak push.
+    // Rounding takes a larger share of a weak push.
+    push_slack: count * force_slack / share(low.strength),
     seal_friction: count * F64(strut.friction_n),
     hinge_friction: newton_millimeters(balance.hinge_friction(job)),
     handle_arm: millimeters(balance.handle_arm(job)),

@@ -3,7 +3,7 @@
 // A build is one landing of both holes, with one strength of push. All of a ramp's struts are off
 // alike.
 import ./balance { Placement }
-import ./catalog { Strength, Strut }
+import ./catalog { Conditions, Strength, Strut }
 import ./geometry { Millimeters }
 import ./job { Job, RampSpot, VanSpot }
 
@@ -18,6 +18,15 @@ pub spec fn is_strength(job: Job, strut: Strut, strength: Int) -> Bool {
 
 pub fn weakest(job: Job, strut: Strut) -> Strength { 100 - strut.tolerance() - job.gas_loss_pct }
 pub fn strongest(strut: Strut) -> Strength { 100 + strut.tolerance() }
+
+// Returns the conditions of the least push and of the greatest. Whatever a build does on any day
+// lies between what it does in these two, as `balance.extremes_bound_the_forces` shows.
+pub fn extreme_conditions(job: Job, strut: Strut) -> (Conditions, Conditions) {
+  (
+    Conditions { temperature: job.coldest_c, strength: weakest(job, strut) },
+    Conditions { temperature: job.hottest_c, strength: strongest(strut) },
+  )
+}
 
 // Says that each coordinate of each hole is within the drill's tolerance of its mark.
 pub spec fn is_landing(job: Job, marked: Placement, landing: Placement) -> Bool {

@@ -18,6 +18,9 @@ pub type Tolerance = Int where 0 <= it <= 25
 // A real strut's push, as a percentage of the catalog's.
 pub type Strength = Int where 25 <= it <= 125
 
+// What scales the catalog's push for one strut on one day.
+pub data Conditions { temperature: Celsius, strength: Strength = 100 }
+
 // Lengths are between the centers of the end fittings, and forces are at 20 °C.
 pub data Strut {
   name: Name,

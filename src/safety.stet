@@ -215,13 +215,13 @@ pub fn least_holding_moment(job: Job, placement: Placement) -> Int {
     }
   }
 
-  (weakest, strongest) = (builds.weakest(job, placement.strut), builds.strongest(placement.strut))
-  hot = balance.net_moment(job, placement, job.lowered(), job.hottest_c, strongest)
-  cold = balance.net_moment(job, placement, job.lowered(), job.coldest_c, weakest)
+  (low, high) = builds.extreme_conditions(job, placement.strut)
+  cold = balance.net_moment(job, placement, job.lowered(), low.temperature, low.strength)
+  hot = balance.net_moment(job, placement, job.lowered(), high.temperature, high.strength)
 
-  prove every temperature in job.coldest_c..=job.hottest_c, strength in weakest..=strongest {
+  prove every temperature in job.coldest_c..=job.hottest_c, strength in low.strength..=high.strength {
     if balance.net_moment(job, placement, job.lowered(), temperature, strength) returns moment {
-      moment >= min(hot, cold)
+      moment >= min(cold, hot)
     }
   } by {
     balance.extremes_bound_the_moment(
@@ -230,12 +230,12 @@ pub fn least_holding_moment(job: Job, placement: Placement) -> Int {
       job.lowered(),
       temperature,
       strength,
-      weakest,
-      strongest,
+      low,
+      high,
     )
   }
 
-  min(hot, cold)
+  min(cold, hot)
 }
 
 // This is 0.05 N·m, which is more than rounding can add to the net moment of a van's ramp.

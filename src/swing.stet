@@ -1,5 +1,6 @@
 // How a design behaves over the whole swing, with its marked holes and the catalog's push.
 import ./balance { HandForces, Motion }
+import ./catalog { Conditions }
 import ./geometry { Angle }
 import ./job { Celsius, is_checked }
 import ./safety { Design }
@@ -24,8 +25,8 @@ pub fn worst_force_at(design: Design, angle: Angle) -> Int {
       angle,
       temperature,
       100,
-      100,
-      100,
+      Conditions { temperature: design.job.coldest_c },
+      Conditions { temperature: design.job.hottest_c },
     )
   }
 

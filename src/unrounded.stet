@@ -45,14 +45,16 @@ pub fn Moments.least_net(self, job: Job, strut: Strut) -> i128 {
     if builds.is_strength(job, strut, strength) { @net(temperature, strength) >= result }
   } by {
     if builds.is_strength(job, strut, strength) {
+      (low, high) = builds.extreme_conditions(job, strut)
       balance.scaling_keeps_between(
-        catalog.absolute(job.coldest_c) * builds.weakest(job, strut),
+        catalog.absolute(low.temperature) * low.strength,
         catalog.absolute(temperature) * strength,
-        catalog.absolute(job.hottest_c) * builds.strongest(strut),
+        catalog.absolute(high.temperature) * high.strength,
         @lift,
       )
     }
   }
 
-  min(@net(job.coldest_c, builds.weakest(job, strut)), @net(job.hottest_c, builds.strongest(strut)))
+  (low, high) = builds.extreme_conditions(job, strut)
+  min(@net(low.temperature, low.strength), @net(high.temperature, high.strength))
 }

@@ -70,22 +70,14 @@ fn Extremes.new(design: Design, landing: Placement, angle: Angle) -> Extremes {
       result.enclose(forces)
     }
   } by {
-    balance.extremes_bound_the_forces(
-      design.job,
-      landing,
-      angle,
-      temperature,
-      strength,
-      builds.weakest(design.job, landing.strut),
-      builds.strongest(landing.strut),
-    )
+    (low, high) = builds.extreme_conditions(design.job, landing.strut)
+    balance.extremes_bound_the_forces(design.job, landing, angle, temperature, strength, low, high)
   }
 
-  job = design.job
-  (weakest, strongest) = (builds.weakest(job, landing.strut), builds.strongest(landing.strut))
-  weak = forces_of(design, landing, angle, job.coldest_c, weakest)
+  (low, high) = builds.extreme_conditions(design.job, landing.strut)
+  weak = forces_of(design, landing, angle, low.temperature, low.strength)
     else panic("every build stays within its stroke")
-  strong = forces_of(design, landing, angle, job.hottest_c, strongest)
+  strong = forces_of(design, landing, angle, high.temperature, high.strength)
     else panic("every build stays within its stroke")
   Extremes { weak, strong }
 }
