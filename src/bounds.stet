@@ -9,8 +9,8 @@ import ./builds
 import ./catalog { Conditions, Strength, Strut }
 import ./clearance { Space }
 import ./geometry { Angle }
+import ./hold_down
 import ./job { Job }
-import ./safety
 import ./vector { Patch, Turn, Vector, millimeters }
 
 // The exact rules round to a micrometer and a millinewton. These cover that, with room to spare.
@@ -102,7 +102,7 @@ fn trials(job: Job, angles: [Angle], push_scale: Interval) -> List<Trial> {
 
 fn pose(job: Job, angle: Angle, push_scale: Interval) -> Pose {
   weight_moment = newton_millimeters(balance.weight_moment(job, angle))
-  spare = weight_moment - newton_millimeters(safety.hold_down_moment(job))
+  spare = weight_moment - newton_millimeters(hold_down.required_moment(job))
   most_lift = if angle == job.lowered() {
     min(spare / push_scale.low, spare / push_scale.high)
   } else {

@@ -1,5 +1,6 @@
 import ./geometry { Point, Segment }
 import ./job { Span, VanArea }
+import ./safety
 import ./samples { plain_job, plain_placement }
 import ./scenes
 import ./swing

@@ -1,10 +1,9 @@
 // The rules that a placement has to keep. A Design is a placement that keeps them in every build.
 import ./balance { Placement }
-import ./builds { is_landing, is_strength }
-import ./catalog { Strength }
+import ./builds { is_landing }
 import ./geometry { Angle, micrometers_per_mm }
+import ./hold_down
 import ./job { Job, Span, is_checked }
-import ./unrounded
 
 // They're checked in this order.
 pub type Rule = inside_areas | within_stroke | out_of_clear_space | stays_down
@@ -52,55 +51,12 @@ spec fn never_enters_clear_space(job: Job, placement: Placement) -> Bool {
   }
 }
 
-// At every temperature and strength, the hand has to lift the lowered ramp, with at least the job's
-// margin.
-spec fn never_rises_when_lowered(job: Job, placement: Placement) -> Bool {
-  every temperature in job.coldest_c..=job.hottest_c, strength: Strength {
-    if is_strength(job, placement.strut, strength)
-        and balance.hand_forces(
-          job,
-          placement,
-          job.lowered(),
-          temperature,
-          strength,
-        ) returns forces {
-      forces.motion() != :rises and forces.raising >= job.hold_down_n * 1000
-    }
-  }
-}
-
-// That's still so once the hinge and the seals have worn until they have no friction. Whatever the
-// margin, there's at least 0.05 N·m to spare, and 0.001 N·m when nothing is rounded.
-spec fn is_held_down_without_friction(job: Job, placement: Placement) -> Bool {
-  every temperature in job.coldest_c..=job.hottest_c, strength: Strength {
-    if is_strength(job, placement.strut, strength)
-        and balance.net_moment(
-          job,
-          placement,
-          job.lowered(),
-          temperature,
-          strength,
-        ) returns moment {
-      moment >= job.hold_down_n * 1000 * balance.handle_arm(job) and moment >= 50_000_000
-    }
-  } and is_held_down_unrounded(job, placement)
-}
-
-spec fn is_held_down_unrounded(job: Job, placement: Placement) -> Bool {
-  every temperature in job.coldest_c..=job.hottest_c, strength: Strength {
-    if is_strength(job, placement.strut, strength)
-        and unrounded.Moments.new(job, placement) returns moments {
-      moments.net(temperature, strength) >= 1_000_000
-    }
-  }
-}
-
 spec fn keeps_every_rule(job: Job, landing: Placement) -> Bool {
   has_holes_in_areas(job, landing, 0)
     and never_reaches_its_ends(job, landing)
     and never_enters_clear_space(job, landing)
-    and is_held_down_without_friction(job, landing)
-    and never_rises_when_lowered(job, landing)
+    and hold_down.is_kept(job, landing)
+    and hold_down.ramp_never_rises(job, landing)
 }
 
 pub spec fn is_safe(job: Job, marked: Placement) -> Bool {
@@ -133,7 +89,7 @@ pub fn first_broken_rule(job: Job, marked: Placement) -> Rule? {
   } {
     result == :out_of_clear_space
   } else if any landing: Placement {
-    is_landing(job, marked, landing) and not is_held_down_without_friction(job, landing)
+    is_landing(job, marked, landing) and not hold_down.is_kept(job, landing)
   } {
     result == :stays_down
   } else {
@@ -147,7 +103,7 @@ pub fn first_broken_rule(job: Job, marked: Placement) -> Rule? {
   // A strut that keeps within its stroke has a push when the ramp is lowered.
   prove every landing in landings { balance.reaches(job, landing, job.lowered()) }
   if not landings.all(landing => is_out_of_clear_space(job, landing)) { return :out_of_clear_space }
-  if not landings.all(landing => stays_down(job, landing)) { return :stays_down }
+  if not landings.all(landing => hold_down.passes(job, landing)) { return :stays_down }
   none
 }
 
@@ -174,74 +130,4 @@ fn is_out_of_clear_space(job: Job, placement: Placement) -> Bool {
     axis = placement.axis(job, angle)
     job.clear_space.all(space => axis.clears(placement.strut.radius(), space.rectangle()))
   })
-}
-
-fn stays_down(job: Job, placement: Placement) -> Bool {
-  require balance.reaches(job, placement, job.lowered())
-  claim result == is_held_down_without_friction(job, placement)
-  claim if result { never_rises_when_lowered(job, placement) }
-
-  least_holding_moment(job, placement) >= hold_down_moment(job)
-    and stays_down_unrounded(job, placement)
-}
-
-// This is 0.001 N·m. Floats can misplace a hole by 2e-11 mm, which is worth less than half of that
-// to the strongest and stiffest struts that a catalog may have.
-const float_allowance = 1_000_000
-
-fn stays_down_unrounded(job: Job, placement: Placement) -> Bool {
-  require balance.reaches(job, placement, job.lowered())
-  claim result == is_held_down_unrounded(job, placement)
-
-  unrounded.Moments(job, placement).least_net(job, placement.strut) >= float_allowance
-}
-
-// Returns what holds the lowered ramp down, at the temperature and strength that leave the least.
-//
-// Friction gets no credit here, since it fades with wear and vibration. The weakest push is checked
-// too, for a ramp that's held down by its struts and not by its weight.
-pub fn least_holding_moment(job: Job, placement: Placement) -> Int {
-  require balance.reaches(job, placement, job.lowered())
-  claim every temperature in job.coldest_c..=job.hottest_c, strength: Strength {
-    if is_strength(job, placement.strut, strength)
-        and balance.net_moment(
-          job,
-          placement,
-          job.lowered(),
-          temperature,
-          strength,
-        ) returns moment {
-      moment >= result
-    }
-  }
-
-  (low, high) = builds.extreme_conditions(job, placement.strut)
-  cold = balance.net_moment(job, placement, job.lowered(), low.temperature, low.strength)
-  hot = balance.net_moment(job, placement, job.lowered(), high.temperature, high.strength)
-
-  prove every temperature in job.coldest_c..=job.hottest_c, strength in low.strength..=high.strength {
-    if balance.net_moment(job, placement, job.lowered(), temperature, strength) returns moment {
-      moment >= min(cold, hot)
-    }
-  } by {
-    balance.extremes_bound_the_moment(
-      job,
-      placement,
-      job.lowered(),
-      temperature,
-      strength,
-      low,
-      high,
-    )
-  }
-
-  min(cold, hot)
-}
-
-// This is 0.05 N·m, which is more than rounding can add to the net moment of a van's ramp.
-const rounding_allowance = 50_000_000
-
-// The least moment that has to hold the lowered ramp down.
-pub fn hold_down_moment(job: Job) -> Int {
-  max(job.hold_down_n * 1000 * balance.handle_arm(job), rounding_allowance)
 }

@@ -51,3 +51,6 @@ pub fn plain_placement() -> Placement {
     ramp_hole: RampSpot { along: 400, above: 0 },
   }
 }
+
+// Puts another strut in the plain placement's holes.
+pub fn with_strut(strut: Strut) -> Placement { Placement { ..plain_placement(), strut } }

@@ -5,6 +5,7 @@ import random { Rng }
 import ./balance { Placement }
 import ./builds
 import ./catalog { Diameter, Length, Strut }
+import ./hold_down
 import ./job { Degrees, Job, Kilograms, NewtonMeters, RampArea, RampSpot, Span, VanArea, VanSpot }
 import ./samples { plain_job, plain_placement }
 import ./safety
@@ -183,7 +184,7 @@ fn strut_for(edit rng: Rng, job: Job, middle: Placement, tolerance: Int) -> Stru
   })
 
   arm = arms.max() else panic("a hole can land on its mark")
-  spare = balance.weight_moment(job, job.lowered()) - safety.hold_down_moment(job)
+  spare = balance.weight_moment(job, job.lowered()) - hold_down.required_moment(job)
   push = if arm > 0 and rng.below(3) > 0 {
     (spare / arm / job.strut_count * 293 / (273 + job.hottest_c) / (1000 + 10 * tolerance)).clamp(
       1,

@@ -3,6 +3,7 @@ import ./balance { HandForces, Placement }
 import ./builds { is_landing, is_strength }
 import ./catalog { Strength }
 import ./geometry { Angle }
+import ./hold_down
 import ./job { Celsius, Job, is_checked }
 import ./safety { Design }
 
@@ -219,7 +220,7 @@ pub fn margins(design: Design) -> Margins {
   ranges = landings.map(landing => length_range(job, landing))
   shortest = ranges.map(range => range.0).min() else panic("a hole can land on its mark")
   longest = ranges.map(range => range.1).max() else panic("a hole can land on its mark")
-  holding_moment = landings.map(landing => safety.least_holding_moment(job, landing)).min()
+  holding_moment = landings.map(landing => hold_down.least_moment(job, landing)).min()
     else panic("a hole can land on its mark")
   Margins {
     to_bottom: shortest - strut.compressed(),
