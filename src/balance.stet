@@ -3,7 +3,7 @@
 // Forces are in millinewtons and lengths in micrometers, so moments are in nanonewton-meters.
 import ./catalog { Conditions, Strength, Strut }
 import ./geometry { Angle, Point, Segment }
-import ./job { Celsius, Job, RampSpot, VanSpot }
+import ./job { Celsius, Job, RampSpot, VanSpot, is_checked }
 
 // Every strut on the ramp is the same, and has the same holes when seen from the side.
 pub data Placement { strut: Strut, van_hole: VanSpot, ramp_hole: RampSpot }
@@ -25,6 +25,18 @@ pub fn Placement.axis(self, job: Job, angle: Angle) -> Segment {
   Segment { from: Point.from_mm(@van_hole.x, @van_hole.y), to: job.locate(@ramp_hole, angle) }
 }
 
+// Returns the shortest and the longest that the strut gets during the swing.
+pub fn Placement.length_range(self, job: Job) -> (Int, Int) {
+  claim every angle: Angle {
+    if is_checked(job, angle) { result.0 <= @axis(job, angle).length() <= result.1 }
+  }
+
+  lengths = job.checked_angles().map(angle => @axis(job, angle).length())
+  shortest = lengths.min() else panic("both ends of the swing are checked")
+  longest = lengths.max() else panic("both ends of the swing are checked")
+  (shortest, longest)
+}
+
 // A strut only has a force at a length that it can reach.
 pub fn reaches(job: Job, placement: Placement, angle: Angle) -> Bool {
   placement.strut.compressed() <= placement.axis(job, angle).length() <= placement.strut.extended()
@@ -38,6 +50,9 @@ pub fn handle_arm(job: Job) -> Int {
   handle = Point.from_mm(job.handle.along, job.handle.above)
   Segment { from: Point { x: 0, y: 0 }, to: handle }.length()
 }
+
+// Returns the force at the handle that balances a moment.
+pub fn handle_force(job: Job, moment: Int) -> Int { moment / handle_arm(job) }
 
 // This is positive when the weight lowers the ramp.
 pub fn weight_moment(job: Job, angle: Angle) -> Int {
@@ -98,8 +113,8 @@ pub fn worst_unaided_force(job: Job) -> Int {
 
 fn at_handle(job: Job, net: Int, friction: Int) -> HandForces {
   HandForces {
-    raising: (net + friction) / handle_arm(job),
-    lowering: (net - friction) / handle_arm(job),
+    raising: handle_force(job, net + friction),
+    lowering: handle_force(job, net - friction),
   }
 }
 

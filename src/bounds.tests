@@ -48,7 +48,7 @@ test "the bound of one safe pair is just below its worst force" (seed: u32) {
   }
 
   design = safety.approve(scene.job, pair.placement(scene.struts[0])) catch _ { return }
-  force = F64(swing.worst_force(design)) / 1000.0
+  force = F64(swing.peak(design).force) / 1000.0
   expect watchful(scene.job, scene.struts[0]).least_force(pair, F64.infinity()) is some(least)
     and force * 0.9 - 1.0 <= least <= force
 }

@@ -6,11 +6,11 @@ import ./builds
 import ./chart { Sample }
 import ./figures { celsius, degrees, hand_force }
 import ./geometry { Angle }
-import ./job { Celsius, is_checked }
+import ./job { Celsius }
 import ./safety { Design }
 import ./stand_ins { StandIn }
 import ./swing { Stretch }
-import ./worst { Handling }
+import ./worst { Handling, Warning }
 
 // The degrees between the rows of the force table.
 pub type Step = Int where 1 <= it <= 90
@@ -31,7 +31,7 @@ pub fn stand_in_list(found: [StandIn]) -> Text {
   for one in found {
     (force, angle) = (hand_force(one.handling.force), degrees(one.handling.hardest_angle))
     lines.push("{printf.replace_control_chars(one.strut().name)}: up to {force} N, at {angle}")
-    for warning in one.handling.warnings { lines.push("  {warning.line}") }
+    for warning in one.handling.warnings { lines.push("  {warning_line(warning)}") }
   }
 
   body = if lines.is_empty() { "None in this catalog." } else { lines.join("\n") }
@@ -42,25 +42,20 @@ fn section(title: Str, body: Str) -> Text {
   "{title}\n" + body.lines().map(line => "  {line}\n").join("")
 }
 
-fn hardest_angle(design: Design) -> Angle {
-  claim is_checked(design.job, result)
-  claim every angle: Angle {
-    if is_checked(design.job, angle) and swing.worst_force_at(design, angle) returns force {
-      force <= swing.worst_force_at(design, result)
-    }
+fn warning_line(warning: Warning) -> Text {
+  match warning {
+    :no_lighter => "Warning: the ramp is no lighter with these struts."
+    :falls_when_stowed => "Warning: the stowed ramp can fall by itself."
   }
-
-  design.job.checked_angles().max_by(angle => swing.worst_force_at(design, angle))
-    else panic("both ends of the swing are checked")
 }
 
 fn summary(design: Design, handling: Handling) -> Text {
   job = design.job
-  as_marked = swing.worst_force(design)
+  as_marked = swing.peak(design)
   unaided = balance.worst_unaided_force(job)
   var lines: List<Text> = [
     "Fit {job.strut_count} × {printf.replace_control_chars(design.placement.strut.name)}.",
-    "The worst hand force is {hand_force(as_marked)} N, at {degrees(hardest_angle(design))}."
+    "The worst hand force is {hand_force(as_marked.force)} N, at {degrees(as_marked.angle)}."
       + " Without struts it's {hand_force(unaided)} N.",
   ]
 
@@ -69,7 +64,7 @@ fn summary(design: Design, handling: Handling) -> Text {
     lines.push("Within the tolerances it can reach {force} N, at {angle}.")
   }
 
-  for warning in handling.warnings { lines.push(warning.line) }
+  for warning in handling.warnings { lines.push(warning_line(warning)) }
   lines.join("\n") + "\n"
 }
 
@@ -90,16 +85,14 @@ fn drilling(design: Design) -> Text {
 }
 
 fn margins(design: Design) -> Text {
-  (job, placement) = (design.job, design.placement)
-  (shortest, longest) = worst.length_range(job, placement)
-  holding = [job.coldest_c, job.hottest_c].map(temperature => {
-    moment = balance.net_moment(job, placement, job.lowered(), temperature)
-    "{figures.spare_force(moment / balance.handle_arm(job))} N at {celsius(temperature)}"
+  (to_bottom, to_full) = swing.spare_stroke(design)
+  holding = [design.job.coldest_c, design.job.hottest_c].map(temperature => {
+    "{figures.spare_force(swing.holding_force(design, temperature))} N at {celsius(temperature)}"
   })
 
   lines: List<Text> = [
-    "Each strut stops {figures.length(shortest - placement.strut.compressed())} mm from bottoming"
-      + " out, and {figures.length(placement.strut.extended() - longest)} mm from full extension.",
+    "Each strut stops {figures.length(to_bottom)} mm from bottoming out,"
+      + " and {figures.length(to_full)} mm from full extension.",
     "Without friction, the lowered ramp is held down by {holding.join(" and ")}.",
   ]
 
@@ -108,8 +101,8 @@ fn margins(design: Design) -> Text {
 
 fn tolerances(design: Design, handling: Handling) -> Text {
   (job, strut) = (design.job, design.placement.strut)
-  least = worst.margins(design)
-  holding = figures.spare_force(least.holding_moment / balance.handle_arm(job))
+  least = worst.least_margins(design)
+  holding = figures.spare_force(balance.handle_force(job, least.holding_moment))
   lines: List<Text> = [
     "Each hole may be {job.drill_tolerance_mm} mm off, and the push from"
       + " {builds.weakest(job, strut)}% to {builds.strongest(strut)}% of the catalog's.",
@@ -169,7 +162,7 @@ fn curve(design: Design, temperature: Celsius) -> List<Sample> {
 fn force_table(design: Design, step: Step) -> Text {
   job = design.job
   (cold, hot) = (celsius(job.coldest_c), celsius(job.hottest_c))
-  always = [job.lowered(), job.stowed(), hardest_angle(design)]
+  always = [job.lowered(), job.stowed(), swing.peak(design).angle]
   var rows: List<List<Text>> = [
     ["", "Strut", "Raising", "Lowering", "Raising", "Lowering", "Raising with"],
     ["Angle", "length, mm", "at {cold}", "at {cold}", "at {hot}", "at {hot}", "no struts"],

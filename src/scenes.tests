@@ -250,7 +250,7 @@ pub fn of_any_size(edit rng: Rng) -> (Job, Placement) {
     if max(x.abs(), y.abs()) > 9999 { continue }
 
     placement = Placement { ..plain_placement(), van_hole: VanSpot { x, y }, ramp_hole }
-    (shortest, longest) = worst.length_range(job, placement)
+    (shortest, longest) = placement.length_range(job)
     spare = 10 + 30 * job.drill_tolerance_mm + up_to(edit rng, 2000)
     push = up_to(edit rng, 100_000)
     (compressed, extended) = (shortest / 100 - spare, longest / 100 + spare)

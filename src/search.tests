@@ -58,7 +58,7 @@ test "the random scenes include plenty with a design, and plenty without" {
 test "the example needs under 48 N" {
   design = best_design(example_job(), example_struts()) else panic("the example has a design")
   expect design.placement.strut.name == "GS28-300-1400"
-  expect 47_700 <= swing.worst_force(design) <= 47_877
+  expect 47_700 <= swing.peak(design).force <= 47_877
 }
 
 test "a strut that's made more exactly beats one that's lighter only by its catalog" {

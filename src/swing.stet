@@ -1,4 +1,5 @@
-// How a design behaves over the whole swing, with its marked holes and the catalog's push.
+// How a design behaves over the whole swing, with its marked holes and the catalog's push. The
+// worst module describes the builds that differ from that.
 import ./balance { HandForces, Motion }
 import ./catalog { Conditions }
 import ./geometry { Angle }
@@ -8,12 +9,15 @@ import ./safety { Design }
 // A run of checked angles at which the ramp does the same thing if it's let go.
 pub data Stretch { from: Angle, to: Angle, motion: Motion }
 
+// The largest hand force of the swing, and the lowest angle at which it's needed.
+pub data Peak { angle: Angle, force: Int }
+
 pub fn forces(design: Design, angle: Angle, temperature: Celsius) -> HandForces {
   balance.hand_forces(design.job, design.placement, angle, temperature)
 }
 
 // Returns the largest hand force at one angle, in either direction and at any temperature.
-pub fn worst_force_at(design: Design, angle: Angle) -> Int {
+fn worst_force_at(design: Design, angle: Angle) -> Int {
   claim every temperature in design.job.coldest_c..=design.job.hottest_c {
     if forces(design, angle, temperature) returns needed {
       needed.raising.abs() <= result and needed.lowering.abs() <= result
@@ -40,19 +44,32 @@ pub fn worst_force_at(design: Design, angle: Angle) -> Int {
   max(cold.largest(), hot.largest())
 }
 
-pub fn worst_force(design: Design) -> Int {
+pub fn peak(design: Design) -> Peak {
   claim every angle: Angle {
     if is_checked(design.job, angle) and worst_force_at(design, angle) returns force {
-      force <= result
+      force <= result.force
     }
   }
 
-  claim any angle: Angle {
-    is_checked(design.job, angle) and worst_force_at(design, angle) == result
-  }
+  claim is_checked(design.job, result.angle)
+    and worst_force_at(design, result.angle) == result.force
 
-  design.job.checked_angles().map(angle => worst_force_at(design, angle)).max()
+  design.job.checked_angles()
+      .map(angle => Peak { angle, force: worst_force_at(design, angle) })
+      .max_by(one => one.force)
     else panic("both ends of the swing are checked")
+}
+
+// Returns the stroke that's left before the strut bottoms out, and before it's fully extended.
+pub fn spare_stroke(design: Design) -> (Int, Int) {
+  (shortest, longest) = design.placement.length_range(design.job)
+  (shortest - design.placement.strut.compressed(), design.placement.strut.extended() - longest)
+}
+
+// Returns the force at the handle that holds the lowered ramp down, without friction.
+pub fn holding_force(design: Design, temperature: Celsius) -> Int {
+  job = design.job
+  balance.handle_force(job, balance.net_moment(job, design.placement, job.lowered(), temperature))
 }
 
 // Says that both ends are checked angles, and that the ramp moves that way at all those between.

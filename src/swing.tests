@@ -11,7 +11,7 @@ test "the worst force is the largest of any angle, direction and temperature" {
     }
   }
 
-  expect worst_force(design) == largest
+  expect peak(design).force == largest
 }
 
 test "a ramp falls, then stays, and then rises into its stowed position" {

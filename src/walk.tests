@@ -28,7 +28,7 @@ test "a long walk comes to every safe pair that's below its limit, once" {
   for placement in scenes.all_placements(job, strut) {
     if visited.has(holes(placement)) { continue }
     skipped = safety.approve(job, placement) catch _ { continue }
-    expect F64(swing.worst_force(skipped)) / 1000.0 >= limit
+    expect F64(swing.peak(skipped).force) / 1000.0 >= limit
   }
 }
 

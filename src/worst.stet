@@ -1,4 +1,5 @@
-// The worst that any build of a design does, at any of the job's temperatures.
+// The worst that any build of a design does, at any of the job's temperatures. The swing module
+// describes just the one build that's exactly as marked.
 import ./balance { HandForces, Placement }
 import ./builds { is_landing, is_strength }
 import ./catalog { Strength }
@@ -8,23 +9,20 @@ import ./job { Celsius, Job, is_checked }
 import ./safety { Design }
 
 // What the workshop has to know about a design, though it keeps every rule.
-pub table Warning   | line: Str {
-  no_lighter        | "Warning: the ramp is no lighter with these struts."
-  falls_when_stowed | "Warning: the stowed ramp can fall by itself."
-}
+pub type Warning = no_lighter | falls_when_stowed
 
 pub data Handling {
-  force: Int,  // This is what the search makes small.
-  hardest_angle: Angle,
+  force: Int,            // This is what the search makes small.
+  hardest_angle: Angle,  // The lowest at which some build needs that force.
   rises_from: Angle?,
   falls_up_to: Angle?,
   warnings: List<Warning>,
 }
 
 // The stroke that's left at each end, and what holds the lowered ramp down without friction.
-pub data Margins { to_bottom: Int, to_full: Int, holding_moment: Int }
+pub data LeastMargins { to_bottom: Int, to_full: Int, holding_moment: Int }
 
-data AtAngle { angle: Angle, force: Int, can_rise: Bool, can_fall: Bool }
+data WorstAtAngle { angle: Angle, force: Int, can_rise: Bool, can_fall: Bool }
 
 spec fn can_happen(design: Design, landing: Placement, temperature: Int, strength: Int) -> Bool {
   is_landing(design.job, design.placement, landing)
@@ -123,7 +121,7 @@ pub spec fn some_build_falls(design: Design, angle: Angle) -> Bool {
   any needed: HandForces { can_need(design, angle, needed) and needed.lowering > 0 }
 }
 
-fn at(design: Design, angle: Angle) -> AtAngle {
+fn worst_at(design: Design, angle: Angle) -> WorstAtAngle {
   claim result.angle == angle
   claim needs_at_most(design, angle, result.force)
     and not needs_at_most(design, angle, result.force - 1)
@@ -133,7 +131,7 @@ fn at(design: Design, angle: Angle) -> AtAngle {
   extremes = all_extremes(design, angle)
   force = extremes.map(one => max(one.weak.largest(), one.strong.largest())).max()
     else panic("a hole can land on its mark")
-  AtAngle {
+  WorstAtAngle {
     angle,
     force,
     can_rise: extremes.any(one => one.weak.motion() == :rises or one.strong.motion() == :rises),
@@ -178,22 +176,22 @@ pub fn handling(design: Design) -> Handling {
   claim result.warnings.has(:falls_when_stowed)
     == some_build_falls(design, design.job.stowed_deg.units)
 
-  swing = design.job.checked_angles().map(angle => at(design, angle))
-  hardest = swing.max_by(one => one.force) else panic("both ends of the swing are checked")
-  falls_up_to = swing.last_where(one => one.can_fall)?.angle
+  by_angle = design.job.checked_angles().map(angle => worst_at(design, angle))
+  hardest = by_angle.max_by(one => one.force) else panic("both ends of the swing are checked")
+  falls_up_to = by_angle.last_where(one => one.can_fall)?.angle
   var warnings = List<Warning>()
   if hardest.force >= balance.worst_unaided_force(design.job) { warnings.push(:no_lighter) }
   if falls_up_to == design.job.stowed() { warnings.push(:falls_when_stowed) }
   Handling {
     force: hardest.force,
     hardest_angle: hardest.angle,
-    rises_from: swing.first_where(one => one.can_rise)?.angle,
+    rises_from: by_angle.first_where(one => one.can_rise)?.angle,
     falls_up_to,
     warnings,
   }
 }
 
-pub fn margins(design: Design) -> Margins {
+pub fn least_margins(design: Design) -> LeastMargins {
   claim every landing: Placement, angle: Angle {
     if is_landing(design.job, design.placement, landing) and is_checked(design.job, angle) {
       landing.strut.compressed_mm.units * 100 + result.to_bottom
@@ -217,26 +215,14 @@ pub fn margins(design: Design) -> Margins {
 
   (job, strut) = (design.job, design.placement.strut)
   landings = builds.landings(job, design.placement)
-  ranges = landings.map(landing => length_range(job, landing))
+  ranges = landings.map(landing => landing.length_range(job))
   shortest = ranges.map(range => range.0).min() else panic("a hole can land on its mark")
   longest = ranges.map(range => range.1).max() else panic("a hole can land on its mark")
   holding_moment = landings.map(landing => hold_down.least_moment(job, landing)).min()
     else panic("a hole can land on its mark")
-  Margins {
+  LeastMargins {
     to_bottom: shortest - strut.compressed(),
     to_full: strut.extended() - longest,
     holding_moment,
   }
-}
-
-// Returns the shortest and the longest that a strut gets during the swing.
-pub fn length_range(job: Job, placement: Placement) -> (Int, Int) {
-  claim every angle: Angle {
-    if is_checked(job, angle) { result.0 <= placement.axis(job, angle).length() <= result.1 }
-  }
-
-  lengths = job.checked_angles().map(angle => placement.axis(job, angle).length())
-  shortest = lengths.min() else panic("both ends of the swing are checked")
-  longest = lengths.max() else panic("both ends of the swing are checked")
-  (shortest, longest)
 }

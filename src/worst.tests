@@ -17,7 +17,7 @@ test "the shortest strut can be at a landing that's between the farthest ones" {
 
   strut = Strut { ..plain_placement().strut, compressed_mm: 8.9, extended_n: 1, compressed_n: 1 }
   var placement = Placement { ..plain_placement(), strut, van_hole: VanSpot { x: 380, y: 3 } }
-  expect margins(safety.approve(job, placement)).to_bottom == 1095
+  expect least_margins(safety.approve(job, placement)).to_bottom == 1095
 
   placement.strut.compressed_mm = 9
   expect safety.approve(job, placement) fails :within_stroke
