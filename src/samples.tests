@@ -1,7 +1,7 @@
 // Jobs and struts for the tests of other modules.
 import ./balance { Placement }
 import ./catalog { Strut }
-import ./job { Job, RampArea, RampSpot, VanArea, VanSpot }
+import ./job { Job, RampArea, RampSpot, Span, VanArea, VanSpot }
 
 pub const job_json: Str = embed "../examples/job.json"
 pub const catalog_csv: Str = embed "../examples/struts.csv"
@@ -12,6 +12,36 @@ pub fn example_job() -> Job {
 
 pub fn example_struts() -> List<Strut> {
   catalog.parse(catalog_csv) catch _ { panic("the example is valid") }
+}
+
+// Returns the example, with just one area on the van and one on the ramp.
+pub fn narrowed(x: Span, y: Span, along: Span, above: Span) -> Job {
+  Job {
+    ..example_job(),
+    van_areas: [VanArea { name: "sill bracket", x, y }],
+    ramp_areas: [RampArea { name: "side rail", along, above }],
+  }
+}
+
+// Returns the example, with room for only the holes that it gets.
+pub fn fixed_holes() -> Job { narrowed((14, 14), (334, 334), (451, 451), (19, 19)) }
+
+// Returns the example, with room for only a pair of holes in which its stowed ramp falls.
+pub fn falling_when_stowed() -> Job { narrowed((-40, -40), (251, 251), (427, 427), (-10, -10)) }
+
+// Stowed, the best-placed strut can land upright at x = -44. So an 18 mm one just touches the
+// wheel.
+pub fn beside_a_wheel() -> Job {
+  Job {
+    ..example_job(),
+    van_areas: [VanArea { name: "post", x: (-100, -40), y: (150, 340) }],
+    ramp_areas: [RampArea { name: "rail", along: (150, 900), above: (40, 100) }],
+    clear_space: [
+      VanArea { name: "wheel", x: (-1400, -53), y: (380, 500) },
+      VanArea { name: "bay", x: (-1400, -200), y: (380, 1780) },
+    ],
+    drill_tolerance_mm: 2,
+  }
 }
 
 // A ramp that's easy to work out by hand. Its weight has a moment of 196.133 N·m when it's level.

@@ -3,7 +3,7 @@ import ./catalog { Strut }
 import ./geometry
 import ./job { Degrees, RampArea, RampSpot, VanArea, VanSpot }
 import ./safety
-import ./samples { example_job, example_struts, plain_job, plain_placement }
+import ./samples { beside_a_wheel, example_job, example_struts, plain_job, plain_placement }
 import ./scenes
 import ./swing
 
@@ -121,16 +121,9 @@ test "a level strut that just touches doesn't make a walk crawl" {
 
 // The pairs on the rail are the more promising, but the best of them just touch the wheel.
 test "with a drill tolerance, a walk soon gets past touching pairs to a safe one" {
-  job = Job {
-    ..example_job(),
-    van_areas: [VanArea { name: "post", x: (-100, -40), y: (150, 340) }],
-    ramp_areas: [
-      RampArea { name: "rail", along: (150, 900), above: (40, 100) },
-      RampArea { name: "lip", along: (450, 454), above: (30, 34) },
-    ],
-    clear_space: [VanArea { name: "wheel", x: (-1400, -53), y: (380, 500) }],
-    drill_tolerance_mm: 2,
-  }
+  var job = beside_a_wheel()
+  job.ramp_areas.push(RampArea { name: "lip", along: (450, 454), above: (30, 34) })
+  job.clear_space.retain(space => space.name == "wheel")
 
   strut = example_struts()[3]
   var pairs = Walk(job, strut, Bounds(job, strut))
