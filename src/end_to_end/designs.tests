@@ -1,10 +1,13 @@
 // The design that's chosen, and its whole report.
 import server/scenarios { CommandResult }
 import /src/job { Job, VanArea }
-import /src/samples { beside_a_wheel, catalog_csv, falling_when_stowed, narrowed }
+import /src/samples { beside_a_wheel, catalog_csv, falling_when_stowed, fixed_holes, narrowed }
 import ./runs { check_run, columns }
 
 const falling_report: Str = embed "golden/falls_when_stowed.txt"
+const both_warnings_report: Str = embed "golden/both_warnings.txt"
+const stiff_hinge_report: Str = embed "golden/stiff_hinge.txt"
+const stroke_margin_report: Str = embed "golden/stroke_margin.txt"
 const drill_report: Str = embed "golden/drill.txt"
 const tight_strut_report: Str = embed "golden/tight_strut.txt"
 const exact_strut_report: Str = embed "golden/exact_strut.txt"
@@ -14,6 +17,37 @@ const exact_touch_report: Str = embed "golden/exact_touch.txt"
 
 test "a job without tolerances is warned that the stowed ramp can fall" with scenarios {
   check_run(falling_when_stowed(), catalog_csv.lines(), CommandResult { stdout: falling_report })
+}
+
+test "a design that doesn't help is still printed, with both warnings" with scenarios {
+  ramp = Job { ..fixed_holes(), stowed_deg: 80 }
+  check_run(ramp, [columns, "Flat,695,395,40,55,22,90"], CommandResult {
+    stdout: both_warnings_report,
+  })
+}
+
+test "a ramp with a stiff hinge stays put, and its narrow chart has one label" with scenarios {
+  ramp = Job {
+    ..fixed_holes(),
+    lowered_deg: 12.5,
+    stowed_deg: 18,
+    hinge_friction_nm: 120,
+    gas_loss_pct: 5,
+  }
+
+  struts = [columns, "GS22-300-1000,695,395,1000,1350,22,60"]
+  check_run(ramp, struts, CommandResult { stdout: stiff_hinge_report }, options: "--step 2")
+}
+
+test "a lighter strut is passed over if it would use the stroke margin" with scenarios {
+  ramp = Job { ..fixed_holes(), stroke_margin_mm: 22 }
+  struts = [
+    columns,
+    "GS28-300-1400,710,410,1400,2000,28,80",
+    "GS22-300-1000,695,395,1000,1350,22,60",
+  ]
+
+  check_run(ramp, struts, CommandResult { stdout: stroke_margin_report })
 }
 
 test "a wandering drill moves the marks to where every landing is safe" with scenarios {

@@ -1,13 +1,14 @@
 // Which files are accepted, and how the rest are refused: first any file, then jobs, then catalogs.
 import json
 import server/scenarios { CommandResult, run_command }
-import /src/job { VanArea }
+import /src/job { Job, VanArea }
 import /src/samples {
   catalog_csv, example_job, falling_when_stowed, fixed_holes, job_json, narrowed,
 }
 import ./runs { check_run, columns, refusal, with_files }
 
 const falling_report: Str = embed "golden/falls_when_stowed.txt"
+const past_upright_report: Str = embed "golden/past_upright.txt"
 
 // Returns the example's catalog with one more column, which has these cells.
 fn with_suppliers(cells: [Str], line_ending: Str) -> Text {
@@ -35,6 +36,13 @@ test "a mistake names its file, and exits with 2" with scenarios {
   })
 }
 
+test "a misspelled margin is refused by name" with scenarios {
+  with_files(job_json.replace(`"mass_kg"`, `"stroke_margin": 20, "mass_kg"`), catalog_csv, () => {
+    message = "job.json: line 2: stroke_margin isn't allowed here. Did you mean stroke_margin_mm?"
+    expect run_command("job.json struts.csv") == refusal(message)
+  })
+}
+
 test "two areas that are each too small for the drill don't add up to one" with scenarios {
   var ramp = narrowed((10, 13), (330, 340), (150, 900), (-10, 45))
   ramp.van_areas.push(VanArea { name: "right", x: (13, 16), y: (330, 340) })
@@ -43,6 +51,26 @@ test "two areas that are each too small for the drill don't add up to one" with 
     expect run_command("job.json struts.csv")
       == refusal("job.json: no van area is large enough for drill_tolerance_mm")
   })
+}
+
+test "a spreadsheet's export is accepted, with its blank rows and its own columns" with scenarios {
+  var ramp = Job {
+    ..narrowed((40, 40), (300, 300), (461, 461), (10, 10)),
+    stowed_deg: 102.5,
+    strut_count: 1,
+  }
+
+  ramp.clear_space[0].x = (-1400, -200)
+  rows = [
+    "\u{feff}price, friction_n,diameter_mm,compressed_n,extended_n,compressed_mm,extended_mm,name",
+    "$41,60,22,1350,1000,395,695,GS22-300-1000",
+    ",,,,,,,",
+    "",
+    `$48,60,22.5,1600,1200,395.5,695.5,"GS22, long"`,
+  ]
+
+  export = rows.join("\r\n") + "\r\n"
+  check_run(ramp, [export], CommandResult { stdout: past_upright_report }, options: "")
 }
 
 test "quoted commas, doubled quotes and CRLF endings are accepted" with scenarios {
@@ -82,4 +110,18 @@ test "a catalog that gives two different struts one name is refused" with scenar
     expect run_command("job.json struts.csv")
       == refusal("struts.csv: two different struts are named GS28-300-1400")
   })
+}
+
+test "names that differ only in case count as one" with scenarios {
+  struts = [
+    columns,
+    "GS28-300-1400,710,410,1400,2000,28,80",
+    "gs28-300-1400,710,410,2500,3500,28,80",
+  ]
+
+  check_run(
+    example_job(),
+    struts,
+    refusal("struts.csv: two different struts are named GS28-300-1400"),
+  )
 }

@@ -39,6 +39,19 @@ test "struts that just touch a clear space are soon said to enter it" with scena
   check_run(beside_a_wheel(), catalog_csv.lines(), no_design(reasons.join("")))
 }
 
+test "a counterweighted ramp that its struts can't hold down has no design" with scenarios {
+  ramp = Job {
+    ..narrowed((20, 20), (700, 700), (451, 451), (19, 19)),
+    center_of_mass: RampSpot { along: -700, above: 15 },
+    lowered_deg: 0,
+    stowed_deg: 10,
+    clear_space: [],
+  }
+
+  expected = no_design("GS18-250-400  doesn't leave the lowered ramp held down, wherever it fits\n")
+  check_run(ramp, [columns, "GS18-250-400,595,345,400,500,18,30"], expected, options: "")
+}
+
 // At 65 °C, this ramp is 0.69 N·m short of staying down.
 test "a ramp that huge struts would only just lift has no design" with scenarios {
   ramp = Job {
