@@ -1,3 +1,4 @@
+import ./brute_force
 import ./geometry { Point, Segment }
 import ./job { Span, VanArea }
 import ./safety
@@ -20,7 +21,7 @@ test "no safe design is lighter than the bound of a block that holds it" (seed: 
   scene = each(scenes.small(seed), scenes.with_tolerances(seed))
   (van, ramp) = (scene.job.van_areas[0], scene.job.ramp_areas[0])
   strut = scene.struts[0]
-  lightest = scenes.safe_forces(scene.job, strut, van, ramp).min() else return
+  lightest = brute_force.safe_forces(scene.job, strut, van, ramp).min() else return
   bounds = watchful(scene.job, strut)
   for van_growth in [0, 3, 40, 900] {
     for ramp_growth in [0, 3, 40, 900] {
@@ -105,7 +106,7 @@ test "a block is ruled out if, at some angle, all of its struts are in one clear
   (van, ramp) = (scene.job.van_areas[0], scene.job.ramp_areas[0])
   strut = scene.struts[0]
   block = Block { x: van.x, y: van.y, along: ramp.along, above: ramp.above }
-  pairs = scenes.placements(strut, van, ramp).map(placement => {
+  pairs = brute_force.placements(strut, van, ramp).map(placement => {
     model.Holes { van: placement.van_hole, ramp: placement.ramp_hole }
   })
 

@@ -1,3 +1,4 @@
+import ./brute_force
 import ./job { RampArea, VanArea }
 import ./safety
 import ./samples { plain_job, plain_placement }
@@ -7,7 +8,7 @@ test "a contact is found just if the safety check finds the clear space entered"
   set_time_limit(120s)
   scene = each(scenes.small(seed), scenes.with_tolerances(seed))
   job = scene.job
-  for marked in scenes.placements(scene.struts[0], job.van_areas[0], job.ramp_areas[0]) {
+  for marked in brute_force.placements(scene.struts[0], job.van_areas[0], job.ramp_areas[0]) {
     broken = safety.first_broken_rule(job, marked)
     if broken == :inside_areas or broken == :within_stroke { continue }
     expect (Contact.find(job, marked) is not none) == (broken == :out_of_clear_space)
@@ -40,7 +41,7 @@ test "a contact rules out a block just if its farthest strut touches, to the mic
   y = (van.1, van.1 + 2)
   along = (ramp.0, ramp.0 + 6)
   above = (ramp.1, ramp.1 + 3)
-  landings = scenes.placements(
+  landings = brute_force.placements(
     plain_placement().strut,
     VanArea { name: "van", x, y },
     RampArea { name: "ramp", along, above },

@@ -1,9 +1,9 @@
 import random
+import ./any_size
 import ./catalog { Strut }
 import ./job { Kilograms, RampArea, RampSpot, VanArea, VanSpot }
 import ./safety { first_broken_rule }
 import ./samples { plain_job, plain_placement, with_strut }
-import ./scenes
 import ./search
 import /test/support/model { Holes, Model }
 import /test/support/vans
@@ -111,7 +111,7 @@ test "a ramp of any size really stays down at the last gram that it's approved f
   set_time_limit(120s)
   var rng = random.new(u64(seed)), tried = 0
   while tried < 40 {
-    (job, placement) = scenes.of_any_size(edit rng)
+    (job, placement) = any_size.draw(edit rng)
     some((approved, refused)) = tipping_masses(job, placement) else continue
     tried += 1
 

@@ -1,3 +1,4 @@
+import ./brute_force
 import ./job { VanArea }
 import ./samples { plain_job, plain_placement }
 import ./scenes
@@ -24,7 +25,7 @@ test "the obstacle is the last rule that any pair of holes gets as far as" (seed
   set_time_limit(120s)
   scene = each(scenes.small(seed), scenes.with_tolerances(seed))
   (job, strut) = (scene.job, scene.struts[0])
-  placements = scenes.all_placements(job, strut)
+  placements = brute_force.all_placements(job, strut)
   broken = placements.filter_map(placement => safety.first_broken_rule(job, placement))
   if broken.size < placements.size { return }
 

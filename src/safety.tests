@@ -1,3 +1,4 @@
+import ./brute_force
 import ./catalog { Strut }
 import ./job { RampArea, RampSpot, Span, VanArea, VanSpot }
 import ./samples { plain_job, plain_placement, with_strut }
@@ -116,7 +117,7 @@ test "the check agrees with a separate calculation, on which rule is broken if a
   scene = each(scenes.small(seed), scenes.with_tolerances(seed))
   (job, strut) = (scene.job, scene.struts[0])
   ramp = Model(job, strut)
-  for placement in scenes.placements(strut, job.van_areas[0], job.ramp_areas[0]) {
+  for placement in brute_force.placements(strut, job.van_areas[0], job.ramp_areas[0]) {
     holes = Holes { van: placement.van_hole, ramp: placement.ramp_hole }
     expect rules_kept(ramp.first_broken_rule(holes, :refuse))
       <= rules_kept(first_broken_rule(job, placement))
@@ -130,7 +131,7 @@ test "in the random scenes, each rule often divides safe holes from unsafe ones"
   var dividing = List<Rule>()
   for seed in 0..100 {
     scene = if has_tolerances { scenes.with_tolerances(u32(seed)) } else { scenes.small(u32(seed)) }
-    placements = scenes.all_placements(scene.job, scene.struts[0])
+    placements = brute_force.all_placements(scene.job, scene.struts[0])
     broken = placements.filter_map(placement => first_broken_rule(scene.job, placement))
     if broken.size < placements.size { dividing += Rule.all.filter(rule => broken.has(rule)) }
   }

@@ -1,3 +1,4 @@
+import ./brute_force
 import ./job { RampArea, RampSpot, VanArea, VanSpot }
 import ./samples { example_job, example_struts, plain_job, plain_placement }
 import ./scenes
@@ -9,7 +10,9 @@ fn lightest_by_brute_force(scene: Scene) -> Int? {
   var forces = List<Int>()
   for strut in scene.struts {
     for van in scene.job.van_areas {
-      for ramp in scene.job.ramp_areas { forces += scenes.safe_forces(scene.job, strut, van, ramp) }
+      for ramp in scene.job.ramp_areas {
+        forces += brute_force.safe_forces(scene.job, strut, van, ramp)
+      }
     }
   }
 

@@ -1,10 +1,10 @@
 import ./balance { Placement }
+import ./brute_force
 import ./catalog { Strut }
 import ./geometry
 import ./job { Degrees, RampArea, RampSpot, VanArea, VanSpot }
 import ./safety
 import ./samples { beside_a_wheel, example_job, example_struts, plain_job, plain_placement }
-import ./scenes
 import ./swing
 
 fn holes(placement: Placement) -> (VanSpot, RampSpot) { (placement.van_hole, placement.ramp_hole) }
@@ -25,7 +25,7 @@ test "a long walk comes to every safe pair that's below its limit, once" {
   }
 
   expect pairs.visits > 10 * visits_per_lesson
-  for placement in scenes.all_placements(job, strut) {
+  for placement in brute_force.all_placements(job, strut) {
     if visited.has(holes(placement)) { continue }
     skipped = safety.approve(job, placement) catch _ { continue }
     expect F64(swing.peak(skipped).force) / 1000.0 >= limit
