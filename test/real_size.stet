@@ -4,9 +4,11 @@ import cli
 import exec
 import io
 import system
-import ./support/printout { Mismatch, Printout, confirm }
+import ./support/mismatch { Mismatch, confirm }
+import ./support/printout { Printout }
 import ./support/rivals
 import ./support/scene { Scene }
+import ./support/stand_in_list
 import ./support/vans
 
 data Options {
@@ -33,7 +35,7 @@ fn check(program: system.Setting, scene: Scene, step: Int, spacing: Int) -> Bool
     :exited(0) => {
       printed = Printout.read(output, scene.job, scene.struts)
       printed.check(step)
-      _ = printed.check_stand_ins(added, scene.struts)
+      stand_in_list.check(added, printed, scene.struts)
       rivals.check_design(scene, printed, spacing)
       true
     }

@@ -4,6 +4,7 @@ import /src/job { Job }
 import /src/samples { catalog_csv, fixed_holes, narrowed }
 import /src/scenes
 import /test/support/printout { Printout }
+import /test/support/stand_in_list
 import ./runs { check_run, columns, no_design, with_files }
 
 const exact_strut_report: Str = embed "golden/exact_strut.txt"
@@ -172,6 +173,6 @@ test "the option only adds stand-ins, and they're the ones that the model finds"
     added = output.stdout.trim_prefix(plain.stdout)
     expect plain.exit_code == 0 and output == CommandResult { stdout: plain.stdout + added }
     printed = Printout.read(plain.stdout, scene.job, scene.struts)
-    expect printed.check_stand_ins(added, scene.struts) succeeds
+    expect stand_in_list.check(added, printed, scene.struts) succeeds
   })
 }

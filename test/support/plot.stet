@@ -1,6 +1,6 @@
 // Reads a printed chart by its own labels, and compares its marks with the model's forces.
+import ./mismatch { Mismatch, confirm }
 import ./model { Estimate, Forces }
-import ./printout { Mismatch, confirm }
 
 // The angle is in tenths of a degree.
 pub data Sample { angle: Int, forces: Forces }

@@ -1,14 +1,14 @@
 // Reads a report as the workshop would, and works out its figures again from the printed holes.
 import /src/catalog { Strut }
 import /src/job { Job, RampSpot, VanSpot }
-import ./model { Estimate, Forces, Holes, Model, Pose }
+import ./fitting { Fitting, Motion, fall_warning }
+import ./mismatch { Mismatch, confirm }
+import ./model { Estimate, Holes, Model, Pose }
 import ./plot
-
-// What was expected of the output, and wasn't so.
-pub data Mismatch { expected: Text }
+import ./reading { is_rounded_down, is_rounded_outward, numbers }
 
 pub type Printout {
-  job: Job,
+  pub readonly job: Job,
   pub readonly ramp: Model,
   pub readonly holes: Holes,
   sections: List<List<Text>>,
@@ -16,30 +16,6 @@ pub type Printout {
 }
 
 type Section = summary | drilling | margins | self_motion | cold_chart | hot_chart | force_table
-type Tenths = Decimal(1)
-
-pub fn confirm(is_so: Bool, expected: Str) {
-  if not is_so { fail Mismatch { expected } }
-}
-
-// Returns the numbers that stand in `line` where `pattern` has a #, in tenths.
-fn numbers(line: Str, pattern: Str) -> List<Int> {
-  (words, wanted) = (line.words().list(), pattern.words().list())
-  expected = "'{line}' to read '{pattern}'"
-  confirm(words.size == wanted.size, expected)
-  var found = List<Int>()
-  for i, word in words {
-    if wanted[i].strip_prefix("#") is some(unit) {
-      digits = word.strip_suffix(unit) else fail Mismatch { expected }
-      number = Tenths.read(digits) else fail Mismatch { expected }
-      found.push(number.units)
-    } else {
-      confirm(word == wanted[i], expected)
-    }
-  }
-
-  found
-}
 
 // Each strut and area needs a name of its own, which is one word.
 pub fn Printout.read(text: Str, job: Job, struts: [Strut]) -> Printout {
@@ -74,6 +50,7 @@ fn read_holes(job: Job, model: Model, lines: [Text]) -> Holes {
 }
 
 fn Printout.lines(self, section: Section) -> [Text] { @sections[Int(section)] }
+pub fn Printout.fitting(self) -> Fitting { Fitting { ramp: @ramp, holes: @holes } }
 
 // Fails unless the design is safe, and every figure is its own.
 pub fn Printout.check(self, step: Int) {
@@ -87,30 +64,14 @@ pub fn Printout.check(self, step: Int) {
   @check_table(step, hardest)
 }
 
-fn is_rounded_down(tenths: Int, exact: Estimate) -> Bool {
-  (exact.low * 10.0).floor() <= F64(tenths) <= (exact.high * 10.0).floor()
-}
-
-fn is_rounded_outward(tenths: Int, exact: Estimate) -> Bool {
-  outward(exact.low * 10.0) <= F64(tenths) <= outward(exact.high * 10.0)
-}
-
-fn outward(value: F64) -> F64 {
-  if value < 0.0 { value.floor() } else { value.ceil() }
-}
-
 fn Printout.worst_force(self) -> Estimate { @ramp.peak(pose => @ramp.worst_force_at(@holes, pose)) }
-
-fn Printout.unaided_force(self) -> Estimate {
-  @ramp.peak(pose => @ramp.unaided_forces(pose).largest())
-}
 
 // Returns the angle that's said to be the hardest.
 fn Printout.check_summary(self) -> Int {
   lines = @lines(:summary)
   printed = numbers(lines[1], "The worst hand force is # N, at #°. Without struts it's # N.")
   worst = @worst_force()
-  unaided = @unaided_force()
+  unaided = @fitting().unaided_force()
   hardest = @ramp.poses.first_where(pose => pose.angle == printed[1])
     else fail Mismatch { expected: "the hardest angle to be a checked one" }
   confirm(is_rounded_outward(printed[0], worst), "a worst force of {worst}")
@@ -118,9 +79,9 @@ fn Printout.check_summary(self) -> Int {
   confirm(is_rounded_outward(printed[2], unaided), "{unaided} without struts")
 
   if @tolerances is none {
-    @check_warnings(lines[2..], worst)
+    @fitting().check_warnings(lines[2..], worst)
   } else {
-    @check_warnings(lines[3..], @check_worst_build(lines[2]))
+    @fitting().check_warnings(lines[3..], @check_worst_build(lines[2]))
     can_fall = @last_fall() == @job.stowed_deg.units
     confirm(lines.has(fall_warning) == can_fall, "a warning just if the stowed ramp can fall")
   }
@@ -128,48 +89,10 @@ fn Printout.check_summary(self) -> Int {
   hardest.angle
 }
 
-const no_lighter_warning = "Warning: the ramp is no lighter with these struts."
-const fall_warning = "Warning: the stowed ramp can fall by itself."
-
-// The lines have to be just the warnings that are due, given the force of the worst build.
-fn Printout.check_warnings(self, lines: [Text], worst: Estimate) {
-  both: List<Text> = [no_lighter_warning, fall_warning]
-  confirm(lines == both.filter(warning => lines.has(warning)), "nothing but warnings, in order")
-  if lines.has(no_lighter_warning) {
-    confirm(worst.high >= @unaided_force().low, "no warning that it's no lighter")
-  } else {
-    confirm(worst.low < @unaided_force().high, "a warning that it's no lighter")
-  }
-
-  stowed = @ramp.poses[@ramp.poses.size - 1]
-  @check_first_motion(:falls, [stowed], if lines.has(fall_warning) { stowed.angle } else { none })
-}
-
-fn Printout.forces_of_builds(self, pose: Pose) -> List<Forces> {
-  @ramp.landings(@holes).flat_map(holes => copy @ramp.extreme_forces(holes, pose)[..])
-}
-
-fn Printout.worst_build_at(self, pose: Pose) -> Estimate {
-  var worst = Estimate { low: 0.0, high: 0.0 }
-  for forces in @forces_of_builds(pose) { worst = worst.max(forces.largest()) }
-  worst
-}
-
-pub fn Printout.worst_build(self) -> Estimate { @ramp.peak(pose => @worst_build_at(pose)) }
-
 // Returns the worst force of any build.
 fn Printout.check_worst_build(self, line: Str) -> Estimate {
   printed = numbers(line, "Within the tolerances it can reach # N, at #°.")
-  @check_worst_figures(line, printed[0], printed[1])
-}
-
-fn Printout.check_worst_figures(self, line: Str, force: Int, angle: Int) -> Estimate {
-  worst = @worst_build()
-  hardest = @ramp.poses.first_where(pose => pose.angle == angle)
-    else fail Mismatch { expected: "a checked angle in '{line}'" }
-  confirm(is_rounded_outward(force, worst), "a worst build of {worst}")
-  confirm(@worst_build_at(hardest).high >= worst.low, "another angle in '{line}'")
-  worst
+  @fitting().check_worst_figures(line, printed[0], printed[1])
 }
 
 // Returns the angle in a line, or none if the line is `denial`.
@@ -210,25 +133,8 @@ fn Printout.check_tolerances(self, lines: [Text]) {
   }
 
   first_rise = angle_in(lines[4], "It can rise by itself from #°.", "  It never rises by itself.")
-  @check_first_motion(:rises, @ramp.poses, first_rise)
-  @check_first_motion(:falls, @ramp.poses.reversed(), @last_fall())
-}
-
-// `angle` has to be that of the first of these poses in which any build moves that way.
-fn Printout.check_first_motion(self, motion: Motion, poses: [Pose], angle: Int?) {
-  others = Motion.all.filter(other => other != motion)
-  for pose in poses {
-    all = @forces_of_builds(pose)
-    if angle == pose.angle {
-      confirm(all.any(forces => motion.fits(forces)), "a build that {motion} at {pose.angle}")
-      return
-    }
-
-    none_does = all.all(forces => others.any(other => other.fits(forces)))
-    confirm(none_does, "no build that {motion} at {pose.angle}")
-  }
-
-  confirm(angle is none, "a checked angle at which it {motion}")
+  @fitting().check_first_motion(:rises, @ramp.poses, first_rise)
+  @fitting().check_first_motion(:falls, @ramp.poses.reversed(), @last_fall())
 }
 
 fn Printout.check_margins(self) {
@@ -272,20 +178,6 @@ fn Printout.check_stretches(self, lines: [Text], celsius: Int) {
   confirm(covered == @ramp.poses.map(pose => pose.angle), "one motion for each checked angle")
 }
 
-table Motion | words: Str {
-  falls      | "it falls by itself"
-  stays      | "it stays put"
-  rises      | "it rises by itself"
-}
-
-fn Motion.fits(self, forces: Forces) -> Bool {
-  match self {
-    :falls => forces.lowering.high > 0.0
-    :stays => forces.lowering.low <= 0.0 <= forces.raising.high
-    :rises => forces.raising.low < 0.0
-  }
-}
-
 fn Printout.check_chart(self, section: Section, celsius: Int) {
   lines = @lines(section)
   confirm(
@@ -324,67 +216,4 @@ fn Printout.check_row(self, line: Str, pose: Pose) {
   for i, force in [cold.raising, cold.lowering, hot.raising, hot.lowering, unaided.raising] {
     confirm(is_rounded_outward(row[2 + i], force), "a force of {force} in '{line}'")
   }
-}
-
-// `added` is what --stand-ins puts after the report. A repeated name may differ only in ASCII case.
-// Returns how many stand-ins are shown.
-pub fn Printout.check_stand_ins(self, added: Str, struts: [Strut]) -> Int {
-  body = added.strip_prefix("\nStand-ins for the same holes\n  ")
-    else fail Mismatch { expected: "the same report, and then a section on stand-ins" }
-  var others = List<Strut>()
-  var names: List<Text> = [@ramp.strut.name.lower_ascii()]
-  for strut in struts {
-    if not names.has(strut.name.lower_ascii()) { others.push(strut) }
-    names.push(strut.name.lower_ascii())
-  }
-
-  var ranks = List<Rank>()
-  if body != "None in this catalog.\n" {
-    ranks = entries(body).map(entry => @check_stand_in(entry.line, entry.warnings, others))
-  }
-
-  confirm(ranks.size <= 5 and ranks.is_sorted(), "at most five stand-ins, in order")
-  for position, strut in others {
-    times = ranks.count(rank => rank.1 == position)
-    confirm(times <= 1, "{strut.name} just once")
-    swapped = @with_strut(strut)
-    if times == 1 or swapped.ramp.first_broken_rule(@holes, :refuse) is not none { continue }
-    force = outward(swapped.worst_build().high * 10.0).to_int() else panic("a force is finite")
-    confirm(ranks.size == 5 and ranks[4] < (force, position), "{strut.name} as a stand-in")
-  }
-
-  ranks.size
-}
-
-// A stand-in's line, and those that are indented under it.
-data Entry { line: Text, warnings: List<Text> = [] }
-
-fn entries(body: Str) -> List<Entry> {
-  var found = List<Entry>()
-  for line in body.lines() {
-    if line.strip_prefix("    ") is some(warning) and edit found.last() is some(entry) {
-      entry.warnings.push(warning)
-    } else {
-      found.push(Entry { line })
-    }
-  }
-
-  found
-}
-
-// A stand-in's printed force in tenths, and its position in the catalog.
-type Rank = (Int, Int)
-
-fn Printout.with_strut(self, strut: Strut) -> Printout {
-  Printout { ..self, ramp: Model(@job, strut) }
-}
-
-fn Printout.check_stand_in(self, line: Str, warnings: [Text], others: [Strut]) -> Rank {
-  position = others.find_where(strut => line.trim().starts_with("{strut.name}:"))
-    else fail Mismatch { expected: "another strut, as it's first spelled, in '{line}'" }
-  printed = numbers(line, "{others[position].name}: up to # N, at #°")
-  swapped = @with_strut(others[position])
-  confirm(swapped.ramp.first_broken_rule(@holes, :allow) is none, "a safe strut in '{line}'")
-  swapped.check_warnings(warnings, swapped.check_worst_figures(line, printed[0], printed[1]))
-  (printed[0], position)
 }

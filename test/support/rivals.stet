@@ -2,8 +2,9 @@
 import /src/catalog { Strut }
 import /src/job { Job, RampSpot, Span, VanSpot }
 import /src/safety { Rule }
+import ./mismatch { Mismatch, confirm }
 import ./model { Holes, Model }
-import ./printout { Mismatch, Printout, confirm }
+import ./printout { Printout }
 import ./scene { Scene }
 
 // README.md promises that no safe design is lighter by more than this many newtons.
@@ -89,7 +90,7 @@ fn check_none_lighter(ramp: Model, grid: Grid, force: F64) {
 
 // Fails if a safe design's worst build is noticeably lighter than the printed one's.
 pub fn check_design(scene: Scene, printed: Printout, spacing: Int) {
-  force = printed.worst_build().low - tolerance
+  force = printed.fitting().worst_build().low - tolerance
   grid = Grid.over(scene.job, spacing)
   for strut in scene.struts { check_none_lighter(Model(scene.job, strut), grid, force) }
   check_none_lighter(printed.ramp, Grid.near(printed.holes), force)
