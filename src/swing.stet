@@ -117,6 +117,7 @@ pub fn stretches(design: Design, temperature: Celsius) -> List<Stretch> {
       any stretch in found { stretch.from <= done <= stretch.to }
     }
 
+    // The last two claims hold at every step.
     invariant every stretch in found { is_true_of(stretch, design, temperature) }
     invariant are_distinct_and_in_order(found)
 
